@@ -1,0 +1,71 @@
+// The towers that stand on a piece of land, and the ways in which a builder may change them.
+import ./compass { Point }
+import ./land { Land, Plot }
+import ./pipe { Pipe }
+
+pub data Tower { plot: Plot, pipe: Pipe, mouth: Point }
+
+pub type Refusal = not_turf | occupied | no_pipes_left | no_tower
+
+pub type Headland {
+  pub readonly land: Land,
+  pub readonly allowance: Size,
+  pub readonly towers: List<Tower>,
+}
+  claim @towers.size <= @allowance
+  claim every tower in @towers { @land.turf.has(tower.plot) }
+  claim every i, a in @towers {
+    every j, b in @towers { i == j or a.plot != b.plot }
+  }
+
+pub fn Headland.new(take land: Land, allowance: Size) -> Headland {
+  Headland { land, allowance, towers: [] }
+}
+
+pub fn Headland.tower_at(self, plot: Plot) -> Tower? {
+  @towers.first_where(tower => tower.plot == plot)
+}
+
+fn Headland.position_of(self, plot: Plot) -> Size? {
+  @towers.find_where(tower => tower.plot == plot)
+}
+
+pub fn Headland.is_vacant(self, plot: Plot) -> Bool {
+  @land.turf.has(plot) and @towers.all(tower => tower.plot != plot)
+}
+
+fn Headland.check_vacant(self, plot: Plot) {
+  if not @land.turf.has(plot) { fail Refusal.not_turf }
+  if not @is_vacant(plot) { fail Refusal.occupied }
+}
+
+pub fn Headland.raise(edit self, tower: Tower) {
+  claim succeeds == old (@is_vacant(tower.plot) and @towers.size < @allowance)
+  claim if fails { identical(self, old self) } else { @towers == old @towers + [tower] }
+
+  @check_vacant(tower.plot)
+  if @towers.size >= @allowance { fail Refusal.no_pipes_left }
+  @towers.push(tower)
+}
+
+// Puts `tower` in place of the one on `plot`. That's how a tower is moved, cut or turned.
+pub fn Headland.rebuild(edit self, plot: Plot, tower: Tower) {
+  claim if fails { identical(self, old self) }
+  claim @towers.size == old @towers.size
+  claim if succeeds {
+    every i, before in old @towers {
+      @towers[i] == if before.plot == plot { tower } else { before }
+    }
+  }
+
+  position = @position_of(plot) else fail Refusal.no_tower
+  if tower.plot != plot { @check_vacant(tower.plot) }
+  @towers[position] = tower
+}
+
+pub fn Headland.pull_down(edit self, plot: Plot) {
+  claim every tower in @towers { tower.plot != plot }
+  claim every tower in old @towers { tower.plot == plot or @towers.has(tower) }
+
+  if @position_of(plot) is some(position) { _ = @towers.remove(position) }
+}
