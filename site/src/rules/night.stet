@@ -1,0 +1,48 @@
+// One night's commission: a tune, a forecast, and the land and pipes to play it with.
+import ./headland { Headland, Tower }
+import ./land { Land }
+import ./pipe { Kind }
+import ./score { Beat, Score }
+
+// The builder gets this many more pipes than the keeper needed.
+const spare_pipes = 2
+
+pub data Night {
+  title: Text,
+  advice: Text,
+  kinds: List<Kind>,
+  land: Land,
+  // How long an eighth note lasts.
+  eighth: Duration,
+  beats: List<Beat>,
+  // The lighthouse keeper's own towers, which play the tune perfectly.
+  keepers_plan: List<Tower>,
+}
+
+pub fn Night.par(self) -> Size { @keepers_plan.size }
+
+pub fn Night.note_count(self) -> Int { @beats.sum(beat => beat.wanted.size) }
+
+// A plan may come from a link or from storage, so this leaves out any tower that isn't allowed.
+pub fn Night.build(self, plan: [Tower]) -> Headland {
+  claim every tower in result.towers { plan.has(tower) and @kinds.has(tower.pipe.kind) }
+
+  var headland = Headland(@land, @par() + spare_pipes)
+  for tower in plan {
+    if @kinds.has(tower.pipe.kind) {
+      headland.raise(tower) catch _ { continue }
+    }
+  }
+
+  headland
+}
+
+pub type Stars = Int where 0 <= it <= 3
+
+// The first star is for every note, the second for no howls, and the third for thrift.
+pub fn Night.stars(self, headland: Headland) -> Stars {
+  score = Score(headland, @beats)
+  if score.count(:missing) > 0 { return 0 }
+  if score.count(:howl) > 0 { return 1 }
+  if headland.towers.size > @par() { 2 } else { 3 }
+}
