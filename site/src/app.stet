@@ -1,9 +1,14 @@
-import ./rules/charted
-import ./scene/scenery { Scenery }
+import widgets/toasts
+import ./scene/stage { Stage }
 
 view Page() {
   <div class="game dark">
-    <h1>"Pipes on the Headland"</h1>
-    <Scenery ground={charted.nights[0].land}/>
+    <header>
+      <h1>"Pipes on the Headland"</h1>
+    </header>
+    <main>
+      <Stage/>
+    </main>
+    <toasts.ToastList/>
   </div>
 }

@@ -79,3 +79,6 @@ pub proof fn harder_is_never_lower(pipe: Pipe, soft: Knots, hard: Knots) {
     pipe.note(hard) is some(high) and high >= low
   }
 }
+
+// A pipe is known by its base note and its kind, as in "C4 flute".
+pub fn Pipe.title(self) -> Text { "{pitch.name(@base_note())} {@kind.name}" }

@@ -1,0 +1,23 @@
+.stage { position: relative; overflow: clip; border-radius: 14px; user-select: none }
+.layers { position: relative }
+.field { position: absolute; inset: 0; width: 100%; will-change: transform }
+
+.turf { cursor: pointer; outline: none }
+.turf rect { fill: #d7ffe90d; stroke: #d7ffe924; stroke-width: 1.5; transition: fill 0.2s }
+.turf text { fill: #d7f0e4; opacity: 0.6; font-size: 13px; text-anchor: middle }
+.drift { fill: none; stroke: #d7f0e4; stroke-width: 2.5; stroke-linecap: round; opacity: 0.35 }
+.turf.sheltered rect { fill: #0a143399; stroke: #8fb4ff55 }
+.turf.sheltered text { fill: #b5ceff; opacity: 1 }
+.turf:hover rect { stroke: #fffa }
+.turf.selected rect { stroke: var(--song); stroke-width: 3 }
+.turf:focus-visible rect { stroke: white; stroke-width: 4 }
+
+.catchment { fill: #ffe6ae; pointer-events: none }
+.crag { pointer-events: none }
+.tower { cursor: pointer }
+
+/* A phone leaves out the mainland, so that the plots are large enough for a finger. */
+@media (width < 600px) {
+  .layers { width: 130%; margin-left: -12% }
+  .turf text { font-size: 20px }
+}

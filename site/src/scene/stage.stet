@@ -1,0 +1,84 @@
+// The picture of the headland, where towers are raised and picked.
+import ../rules/compass { Point }
+import ../rules/land { Plot }
+import ../rules/reading { Reading }
+import ../rules/wind
+import ../state/workshop
+import ./projection { flat, height, width }
+import ./scenery { Scenery }
+import ./towers { Crag, Metals, TowerPicture }
+
+fn placed(plot: Plot) -> Text { "translate({projection.center(plot).text()})" }
+
+pub view Stage() {
+  live ground = workshop.night.land
+
+  <div class="stage">
+    <div class="layers">
+      <Scenery ground={@ground}/>
+      <svg class="field" viewBox="0 0 {width} {height}" role="group" aria-label="The headland">
+        <Metals/>
+        for plot in @ground.turf key plot.name() { <Turf plot={plot}/> }
+        // Nearer rows are drawn later, so that they cover those behind.
+        for row in 0..land.rows {
+          for crag in @ground.crags if crag.row == row key crag.name() {
+            <g class="crag" transform={placed(crag)}><Crag/></g>
+          }
+          for i, reading in workshop.readings if reading.tower.plot.row == row key i {
+            <Standing reading={reading}/>
+          }
+        }
+      </svg>
+    </div>
+  </div>
+}
+
+view Turf(plot: Plot) {
+  live gust = workshop.beat.gust
+  live knots = wind.after_shelter(workshop.headland, plot, @gust)
+  live tower = workshop.headland.tower_at(plot)
+  live contents = @tower.map(it => "{it.pipe.title()} facing {it.mouth.title}") else "Turf"
+
+  fn choose() {
+    if @tower is none { workshop.raise(plot) } else { workshop.select(plot) }
+  }
+
+  <g
+    class="turf"
+    class.sheltered={@knots < @gust.knots}
+    class.selected={workshop.selected?.plot == plot}
+    transform={placed(plot)}
+    role="button"
+    tabindex="0"
+    aria-label="{@contents}, {plot.name()}"
+    on.click={choose()}
+    on.keydown.enter={choose()}
+    on.keydown.space.prevent={choose()}
+  >
+    <g transform={flat}>
+      <rect x="-46" y="-45" width="92" height="90" rx="14"/>
+      if @tower is some(tower) {
+        <Catchment mouth={tower.mouth}/>
+      } else {
+        <path class="drift" d="M-9 27l9 9l9-9" transform="rotate({@gust.from.degrees()})"/>
+      }
+    </g>
+    if @tower is none { <text y="4">"{@knots}"</text> }
+  </g>
+}
+
+// The fan on the ground shows which winds a mouth takes in full, and which by half.
+view Catchment(mouth: Point) {
+  <g class="catchment" transform="rotate({mouth.degrees()})">
+    <path d="M0 0L-43-18A47 47 0 0 1 43-18Z" opacity="0.25"/>
+    <path d="M0 0L-18-43L0-64L18-43Z" opacity="0.8"/>
+  </g>
+}
+
+view Standing(reading: Reading) {
+  plot = reading.tower.plot
+
+  <g class="tower" transform={placed(plot)} on.pointerdown={workshop.select(plot)}>
+    <TowerPicture reading={reading} time={workshop.time}/>
+  </g>
+}
