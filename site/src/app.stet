@@ -1,4 +1,5 @@
 import widgets/toasts
+import ./panels/bench { Bench }
 import ./scene/stage { Stage }
 
 view Page() {
@@ -8,6 +9,7 @@ view Page() {
     </header>
     <main>
       <Stage/>
+      <Bench/>
     </main>
     <toasts.ToastList/>
   </div>

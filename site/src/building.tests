@@ -26,3 +26,48 @@ test "a sixth tower is refused on a night with five pipes" {
   expect towers(tab).size == 5
   expect tab.has_text(css(".toast"), "All of tonight's pipes are in use.")
 }
+
+test "a longer pipe is drawn taller, and has a lower note" {
+  tab = open_tab("/")
+  raise(tab, 3, 3)
+  expect tab.texts(css(".length")) == ["6.0 m"] and tab.attribute(css(".bore"), "cy") == "-91"
+  tab.type("Length", "12")
+  expect tab.texts(css(".length")) == ["8.0 m"] and tab.attribute(css(".bore"), "cy") == "-114"
+  expect towers(tab) == ["D4"]
+  tab.click("Longer")
+  expect towers(tab) == ["C♯4"] and tab.is_visible("Shelters 2 plots downwind")
+  tab.click("Longer")
+  expect towers(tab) == ["C4"] and tab.is_visible("Shelters 3 plots downwind")
+}
+
+test "a pipe can't be cut past either end" {
+  tab = open_tab("/")
+  raise(tab, 3, 3)
+  tab.type("Length", "1")
+  tab.click("Shorter")
+  expect towers(tab) == ["D5"] and tab.is_disabled("Shorter")
+  tab.type("Length", "19")
+  expect towers(tab) == ["G3"] and tab.is_disabled("Longer")
+}
+
+test "turning the mouth aside halves its wind, and the gauge shows where that falls" {
+  tab = open_tab("/")
+  raise(tab, 3, 3)
+  expect tab.texts(css(".gauge li")) == ["silent to 10 kn", "G4 11–30 kn", "G5 ↑ over 30 kn"]
+  expect tab.texts(css(".gauge .reached b")) == ["G4"]
+  tab.click("Face west")
+  expect tab.texts(css(".at-mouth")) == ["6 kn"] and tab.count(css(".sound")) == 0
+  expect tab.texts(css(".gauge .reached b")) == ["silent"]
+}
+
+test "pulling a tower down frees its pipe, and leaves the others" {
+  tab = open_tab("/")
+  raise(tab, 3, 3)
+  tab.click("Longer")
+  raise(tab, 4, 3)
+  expect tab.is_visible("2 of 5 pipes in use")
+  tab.press_in("F♯4 flute facing south-west, column 3, row 3", "enter")
+  tab.click("Pull down")
+  expect towers(tab) == ["G4"] and tab.is_visible("1 of 5 pipes in use")
+  expect not tab.is_visible("Pull down")
+}

@@ -1,9 +1,10 @@
 // The night that's being worked on, its towers, and the tower and the gust that are picked out.
 import widgets/toasts
 import ../rules/charted
-import ../rules/headland { Refusal, Tower }
+import ../rules/compass { Point }
+import ../rules/headland { Headland, Refusal, Tower }
 import ../rules/land { Plot }
-import ../rules/pipe { Pipe }
+import ../rules/pipe { Cut, Kind, Pipe }
 import ../rules/reading
 
 const new_pipe_note = 67
@@ -31,17 +32,48 @@ table explain(refusal: Refusal) -> Str {
 
 pub fn select(plot: Plot?) { @selected_plot = plot }
 
-// A new tower faces the wind that's blowing, and is of the same kind as the last one picked.
-pub fn raise(plot: Plot) {
-  kind = @selected?.pipe.kind else @night.kinds[0]
-  @headland.raise(Tower {
-    plot,
-    pipe: Pipe.tuned(kind, new_pipe_note),
-    mouth: @beat.gust.from,
-  }) catch refusal {
+// Every change to the towers comes through here. If it's refused, this says why and returns false.
+fn change(make_change: fn(edit Headland) fails Refusal) -> ignorable Bool {
+  var changed = copy @headland
+  make_change(edit changed) catch refusal {
     toasts.show(explain(refusal), kind: :warning)
-    return
+    return false
   }
 
-  @selected_plot = plot
+  @headland = changed
+  true
+}
+
+// A new tower faces the wind that's blowing, and is of the same kind as the one that's selected.
+pub fn raise(plot: Plot) {
+  kind = @selected?.pipe.kind else @night.kinds[0]
+  tower = Tower { plot, pipe: Pipe.tuned(kind, new_pipe_note), mouth: @beat.gust.from }
+  if change(it => it.raise(tower)) { @selected_plot = plot }
+}
+
+fn rebuild(alter: fn(Tower) -> Tower) {
+  tower = @selected else return
+  altered = alter(tower)
+  if change(it => it.rebuild(tower.plot, altered)) { @selected_plot = altered.plot }
+}
+
+pub fn cut_to(cut: Cut) {
+  rebuild(tower => Tower { ..tower, pipe: Pipe { ..tower.pipe, cut } })
+}
+
+pub fn lengthen(marks: Int) {
+  tower = @selected else return
+  if Cut.of(tower.pipe.cut + marks) is some(cut) { cut_to(cut) }
+}
+
+// The new pipe is cut to the old one's note, or as near to it as it can be.
+pub fn swap_pipe(kind: Kind) {
+  rebuild(tower => Tower { ..tower, pipe: Pipe.tuned(kind, tower.pipe.base_note()) })
+}
+
+pub fn face(mouth: Point) { rebuild(tower => Tower { ..tower, mouth }) }
+
+pub fn pull_down() {
+  tower = @selected else return
+  change(it => it.pull_down(tower.plot))
 }

@@ -1,0 +1,143 @@
+// The workbench, where the selected tower is cut and turned.
+import icons { Icon }
+import ../rules/compass { Point }
+import ../rules/headland { Tower }
+import ../rules/pipe { Pipe }
+import ../rules/pitch
+import ../rules/wind
+import ../state/workshop
+
+pub view Bench() {
+  <aside aria-label="Workbench" tabindex="-1">
+    <p class="advice">{workshop.night.advice}</p>
+    if workshop.selected is some(tower) { <TowerControls tower={tower}/> } else { <Steps/> }
+    <footer>
+      <span>"{workshop.headland.towers.size} of {workshop.headland.allowance} pipes in use"</span>
+    </footer>
+  </aside>
+}
+
+view Steps() {
+  <ol class="steps">
+    <li>
+      <b>"Pick a gust"</b> " in the forecast below, to see the wind and the note that it wants."
+    </li>
+    <li>
+      <b>"Click the turf"</b> " to raise a tower facing that wind, or click a tower to change it."
+    </li>
+    <li><b>"Cut the pipe"</b> " until it sings the note. Longer is lower."</li>
+    <li><b>"Let the storm in,"</b> " and listen."</li>
+  </ol>
+}
+
+view TowerControls(tower: Tower) {
+  <div class="controls">
+    <header>
+      <hgroup>
+        <h2>{tower.pipe.title()}</h2>
+        <small>"Shelters {wind.wake_of(tower.pipe).with_noun("plot", "plots")} downwind"</small>
+      </hgroup>
+      <button class="ghost small" on.click={workshop.pull_down()}>
+        <Icon name={icons.trash}/>
+        "Pull down"
+      </button>
+    </header>
+    <Length fitted={tower.pipe}/>
+    <div class="fittings">
+      <MouthDial mouth={tower.mouth}/>
+      <Kinds chosen={tower.pipe.kind}/>
+    </div>
+    <Gauge tower={tower}/>
+  </div>
+}
+
+view Length(fitted: Pipe) {
+  meters = "{fitted.decimeters() / 10}.{fitted.decimeters() % 10} m"
+
+  <div class="cutting">
+    <p class="caption">"Length" <b class="length">{meters}</b></p>
+    <button
+      class="icon small"
+      aria-label="Shorter"
+      disabled={fitted.cut == 0}
+      on.click={workshop.lengthen(-1)}
+    >
+      <Icon name={icons.minus}/>
+    </button>
+    <input
+      type="range"
+      aria-label="Length"
+      aria-valuetext="{meters}, {pitch.name(fitted.base_note())}"
+      min="0"
+      max={pipe.longest_cut}
+      value={fitted.cut}
+      on.input={workshop.cut_to(value)}
+    />
+    <button
+      class="icon small"
+      aria-label="Longer"
+      disabled={fitted.cut == pipe.longest_cut}
+      on.click={workshop.lengthen(1)}
+    >
+      <Icon name={icons.plus}/>
+    </button>
+  </div>
+}
+
+view MouthDial(mouth: Point) {
+  <div class="dial" role="group" aria-label="Mouth">
+    <span>"Mouth"</span>
+    for point in Point.all {
+      <button
+        class="plain"
+        style.--angle="{point.degrees()}deg"
+        aria-label="Face {point.title}"
+        aria-pressed={point == mouth}
+        on.click={workshop.face(point)}
+      >
+        {point.label}
+      </button>
+    }
+  </div>
+}
+
+view Kinds(chosen: pipe.Kind) {
+  <div class="kinds" role="group" aria-label="Kind of pipe">
+    for kind in pipe.Kind.all {
+      is_stocked = workshop.night.kinds.has(kind)
+      <button
+        class="plain {kind.name}"
+        aria-label={kind.title}
+        aria-pressed={kind == chosen}
+        disabled={not is_stocked}
+        on.click={workshop.swap_pipe(kind)}
+      >
+        <b>{kind.title}</b>
+        <small>
+          if is_stocked { "jumps {kind.jump_name}" } else { "not tonight" }
+        </small>
+      </button>
+    }
+  </div>
+}
+
+view Gauge(tower: Tower) {
+  kind = tower.pipe.kind
+  knots = wind.at_mouth(workshop.headland, tower, workshop.beat.gust)
+  voice = tower.pipe.voice(knots)
+
+  <div>
+    <p class="caption">"Wind at the mouth in this gust" <b class="at-mouth">"{knots} kn"</b></p>
+    <ol class="gauge">
+      <li class.reached={voice == :silent}><b>"silent"</b> " to {kind.threshold} kn"</li>
+      <li class.reached={voice == :base}>
+        <b>{pitch.name(tower.pipe.base_note())}</b>
+        " {kind.threshold + 1}–{kind.jump_threshold} kn"
+      </li>
+      <li class.reached={voice == :jumped}>
+        <b>"{pitch.name(tower.pipe.jumped_note())} ↑"</b>
+        " over {kind.jump_threshold} kn"
+      </li>
+    </ol>
+  </div>
+}
