@@ -12,7 +12,7 @@
   --edge: #293859;
 }
 
-body { background: #090f1e }
+:root, body, .game { background: #090f1e }
 
 /* The width follows the window's height, so that the headland and the score fit on one screen. */
 .game {

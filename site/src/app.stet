@@ -1,5 +1,6 @@
 import widgets/toasts
 import ./panels/bench { Bench }
+import ./panels/sheet { Sheet }
 import ./scene/stage { Stage }
 
 view Page() {
@@ -10,6 +11,7 @@ view Page() {
     <main>
       <Stage/>
       <Bench/>
+      <Sheet/>
     </main>
     <toasts.ToastList/>
   </div>

@@ -5,7 +5,7 @@
 .turf { cursor: pointer; outline: none }
 .turf rect { fill: #d7ffe90d; stroke: #d7ffe924; stroke-width: 1.5; transition: fill 0.2s }
 .turf text { fill: #d7f0e4; opacity: 0.6; font-size: 13px; text-anchor: middle }
-.drift { fill: none; stroke: #d7f0e4; stroke-width: 2.5; stroke-linecap: round; opacity: 0.35 }
+.drift { fill: #d7f0e4; opacity: 0.3 }
 .turf.sheltered rect { fill: #0a143399; stroke: #8fb4ff55 }
 .turf.sheltered text { fill: #b5ceff; opacity: 1 }
 .turf:hover rect { stroke: #fffa }

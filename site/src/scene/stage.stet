@@ -7,6 +7,7 @@ import ../state/workshop
 import ./projection { flat, height, width }
 import ./scenery { Scenery }
 import ./towers { Crag, Metals, TowerPicture }
+import ./weather { Weather }
 
 fn placed(plot: Plot) -> Text { "translate({projection.center(plot).text()})" }
 
@@ -30,6 +31,7 @@ pub view Stage() {
         }
       </svg>
     </div>
+    <Weather/>
   </div>
 }
 
@@ -60,7 +62,11 @@ view Turf(plot: Plot) {
       if @tower is some(tower) {
         <Catchment mouth={tower.mouth}/>
       } else {
-        <path class="drift" d="M-9 27l9 9l9-9" transform="rotate({@gust.from.degrees()})"/>
+        <path
+          class="drift"
+          d="M-1.5-38h3v16h-3zM-7 22h14l-7 19z"
+          transform="rotate({@gust.from.degrees()})"
+        />
       }
     </g>
     if @tower is none { <text y="4">"{@knots}"</text> }

@@ -32,6 +32,10 @@ table explain(refusal: Refusal) -> Str {
 
 pub fn select(plot: Plot?) { @selected_plot = plot }
 
+pub fn pick_gust(time: Int) {
+  if 0 <= time < @night.beats.size { @time = time }
+}
+
 // Every change to the towers comes through here. If it's refused, this says why and returns false.
 fn change(make_change: fn(edit Headland) fails Refusal) -> ignorable Bool {
   var changed = copy @headland

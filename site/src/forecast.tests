@@ -1,0 +1,29 @@
+import test_tabs { css, open_tab }
+import ./helpers { raise }
+
+with test_tabs
+
+test "the sheet gives each gust's wind, and its note on the right line of the staff" {
+  tab = open_tab("/")
+  expect tab.texts(css(".bar .wind")) == ["SW 12", "W 13", "NW 14", "W 6", "SW 16", "W 18", "NW 20"]
+  expect tab.texts(css(".names span")) == ["E4", "D4", "C4", "E4", "D4", "C4"]
+  expect tab.name_of(css("#gust-4")) == "Gust 4: west, 6 knots, wants silence"
+
+  // E4 is on the bottom line, and C4 is on a ledger line below it.
+  expect tab.attribute(css("#gust-1 .line:first-child"), "d") == "M-200 66h400"
+  expect tab.attribute(css("#gust-1 .placed"), "transform") == "translate(0 66)"
+  expect tab.attribute(css("#gust-3 .placed"), "transform") == "translate(0 75)"
+  expect tab.count(css(".ledger")) == 2 and tab.count(css("#gust-4 .rest")) == 1
+}
+
+test "picking a gust swings the wakes round, and new towers face it" {
+  tab = open_tab("/")
+  raise(tab, 3, 3)
+  tab.click(css("#gust-6"))
+  expect tab.texts(css(".vane p > *")) == ["18 knots from the west", "Gust 6 wants D4"]
+  expect tab.attribute(css(".needle"), "style") is some(style) and style.contains("270deg")
+  expect tab.texts("Turf, column 4, row 3") == ["9"]
+    and tab.texts("Turf, column 4, row 2") == ["18"]
+  raise(tab, 1, 2)
+  expect tab.is_visible("G4 flute facing west, column 1, row 2")
+}

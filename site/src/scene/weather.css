@@ -1,0 +1,27 @@
+.weather { position: absolute; inset: 0; width: 100%; height: 100%; overflow: visible; pointer-events: none; will-change: transform }
+.streaks path { fill: none; stroke: #e4f0ff; stroke-width: 2; stroke-linecap: round; stroke-dasharray: 22 200; opacity: 0.2 }
+
+.vane { position: absolute; top: 12px; right: 14px; display: flex; flex-direction: row-reverse; align-items: center; gap: 10px; pointer-events: none }
+.vane p { display: grid; text-align: right; line-height: 1.3; text-shadow: 0 1px 6px #0a1228 }
+.vane span { color: var(--song) }
+
+.compass { width: 62px }
+.compass circle { fill: #0a1228aa; stroke: #8395c066 }
+.compass text { fill: #c3cfe8; font-size: 9px; text-anchor: middle }
+.needle { fill: var(--song) }
+
+@media (width < 600px) {
+  .vane { top: 6px; right: 6px; font-size: 0.8rem }
+  .compass { width: 44px }
+}
+
+@media (prefers-reduced-motion: no-preference) {
+  .veering { transition: rotate 0.25s ease-out }
+  .streaks path { animation: blow calc(70s / (var(--knots) + 8)) linear infinite }
+}
+
+@keyframes blow {
+  from { stroke-dashoffset: 22; opacity: 0 }
+  50% { opacity: 0.4 }
+  to { stroke-dashoffset: -100; opacity: 0 }
+}
