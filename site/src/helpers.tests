@@ -1,4 +1,4 @@
-import test_tabs { BrowserTab, css }
+import test_tabs { BrowserTab, css, wait }
 
 // Columns and rows count from 1, as they do on the page. This uses the keyboard, since a tall tower
 // may cover the middle of the plot behind it.
@@ -8,3 +8,20 @@ pub fn raise(tab: BrowserTab, column: Int, row: Int) {
 
 // The base note of each tower, from the back row to the front.
 pub fn towers(tab: BrowserTab) -> List<Text> { tab.texts(css(".base-note")) }
+
+pub fn raise_for(tab: BrowserTab, gust: Int, cut: Str, column: Int, row: Int) {
+  tab.click(css("#gust-{gust}"))
+  raise(tab, column, row)
+  tab.type("Length", cut)
+}
+
+pub fn build_three_blind_mice(tab: BrowserTab) {
+  raise_for(tab, 1, "10", 2, 3)
+  raise_for(tab, 2, "12", 3, 2)
+  raise_for(tab, 3, "14", 6, 1)
+}
+
+pub fn play_storm(tab: BrowserTab) {
+  tab.click("Let the storm in")
+  wait(20s)
+}

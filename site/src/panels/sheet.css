@@ -1,11 +1,18 @@
 .sheet {
   --ink: #27263a;
+  --played: #1b6b3f;
+  --missing: #2d55a8;
+  --howl: #b8261f;
   grid-column: 1 / -1;
   padding: 10px 14px 8px;
   border-radius: 14px;
   background: linear-gradient(#f6eedb, #eaddc0);
   color: var(--ink);
 }
+
+header { display: flex; flex-wrap: wrap; align-items: center; gap: 6px 12px; margin-bottom: 8px }
+.storm { min-width: 11rem; border-color: transparent; background: #1b2a4d; color: #ffe3a6; font-weight: 600 }
+.storm:hover { background: #2b4074 }
 
 .bars { display: grid; grid-template-columns: repeat(auto-fit, minmax(46px, 1fr)); row-gap: 8px }
 .bar, .margin { display: flex; flex-direction: column; align-items: stretch; justify-content: start; gap: 0; padding: 0; text-align: center }
@@ -29,3 +36,7 @@
 .arrow { display: grid }
 
 .names { display: flex; flex-wrap: wrap; justify-content: center; gap: 0 5px; min-height: 1.5em; font-size: 0.85rem; font-weight: 600 }
+.played { color: var(--played) }
+.missing { color: var(--missing); text-decoration: underline dashed }
+.howl { color: var(--howl); text-decoration: underline wavy }
+.outdated { --played: #62776a; --missing: #68738f; --howl: #9a6560 }

@@ -1,13 +1,16 @@
 // The sheet under the picture. It has a column for each gust, with the forecast above the tune.
 import icons { Icon }
 import ../rules/pitch
-import ../rules/score { Beat }
+import ../rules/score { Beat, Mark }
+import ../state/storm
 import ../state/workshop
 import ./staff { Clef, Staff }
+import ./verdict { Verdict }
 
 pub view Sheet() {
   <section class="sheet light" aria-label="Forecast and score">
-    <div class="bars">
+    <Transport/>
+    <div class="bars" class.outdated={storm.is_outdated}>
       <div class="margin" aria-hidden="true">
         <span class="wind">"Knots"</span>
         <Clef/>
@@ -18,15 +21,32 @@ pub view Sheet() {
   </section>
 }
 
+view Transport() {
+  <header>
+    <button class="storm" on.click={if storm.is_blowing { storm.calm() } else { storm.blow() }}>
+      <Icon name={if storm.is_blowing { icons.square } else { icons.wind }}/>
+      if storm.is_blowing { "Stop the storm" } else { "Let the storm in" }
+    </button>
+    <Verdict/>
+  </header>
+}
+
+fn describe(beat: Beat, marks: [Mark]) -> Text {
+  "{beat.gust.from.title}, {beat.gust.knots} knots, wants {pitch.chord_name(beat.wanted)}"
+    + marks.map(mark => ", {pitch.name(mark.note.pitch)} {mark.outcome.name}").join("")
+}
+
 view Bar(time: Size, beat: Beat) {
+  live marks = storm.marks_at(time)
+
   gust = beat.gust
 
   <button
     id="gust-{time + 1}"
     class="plain bar"
-    aria-label="Gust {time + 1}: {gust.from.title}, {gust.knots} knots, wants {pitch.chord_name(beat.wanted)}"
+    aria-label="Gust {time + 1}: {describe(beat, @marks)}"
     aria-pressed={time == workshop.time}
-    on.click={workshop.pick_gust(time)}
+    on.click={storm.try_gust(time)}
   >
     <span class="wind" style.--knots="{gust.knots}">
       <span class="arrow" style.rotate="{gust.from.degrees()}deg">
@@ -34,9 +54,12 @@ view Bar(time: Size, beat: Beat) {
       </span>
       <span><b>{gust.from.label}</b> " {gust.knots}"</span>
     </span>
-    <Staff beat={beat}/>
+    <Staff beat={beat} marks={@marks}/>
     <span class="names">
-      for note in beat.wanted { <span>{pitch.name(note)}</span> }
+      for i, mark in @marks key i {
+        <span class={mark.outcome.name}>{pitch.name(mark.note.pitch)}</span>
+      }
+      for note in beat.wanted if @marks.is_empty() { <span>{pitch.name(note)}</span> }
     </span>
   </button>
 }

@@ -1,6 +1,6 @@
 // Music notation. Each gust has its own short piece of a treble staff.
 import ../rules/pitch { Pitch }
-import ../rules/score { Beat, Eighths }
+import ../rules/score { Beat, Eighths, Mark }
 
 // A step is a line or a space, counted up from the bottom line, which is E4.
 const steps_above_c = [0, 0, 1, 1, 2, 3, 3, 4, 4, 5, 5, 6]
@@ -36,14 +36,29 @@ pub view Clef() {
   </svg>
 }
 
-pub view Staff(beat: Beat) {
-  <svg viewBox="-24 0 48 100" aria-hidden="true">
+// Until the storm has marked a gust, its notes are in plain ink.
+pub view Staff(beat: Beat, marks: [Mark]) {
+  <svg viewBox="-20 0 48 100" aria-hidden="true">
     <Lines/>
     if beat.wanted.is_empty() { <path class="rest" d="M-2 35l6 8l-5 6l5 8q-9-2-4 7"/> }
-    for note in beat.wanted {
+    for note in beat.wanted if marks.is_empty() {
       <Placed note={note}><Head note={note} eighths={beat.eighths}/></Placed>
     }
+    for i, mark in marks key i { <Marked mark={mark} eighths={beat.eighths}/> }
   </svg>
+}
+
+view Marked(mark: Mark, eighths: Eighths) {
+  <g class="mark {mark.outcome.name}">
+    <Placed note={mark.note.pitch}>
+      if mark.outcome == :howl {
+        <path class="cross" d="M-4.5-4.5l9 9m0-9l-9 9"/>
+      } else {
+        <circle class="halo" r="11"/>
+        <Head note={mark.note.pitch} eighths={eighths}/>
+      }
+    </Placed>
+  </g>
 }
 
 view Placed(note: Pitch, children: view()) {

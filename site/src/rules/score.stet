@@ -55,3 +55,8 @@ pub fn Score.marks_at(self, time: Int) -> List<Mark> {
 pub fn Score.count(self, outcome: Outcome) -> Int {
   @marks().count(mark => mark.outcome == outcome)
 }
+
+// The time of the first gust that has a missing note or a howl.
+pub fn Score.first_fault(self) -> Size? {
+  @marks().filter(mark => mark.outcome != :played).map(mark => mark.note.time).min()
+}
