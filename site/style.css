@@ -21,9 +21,6 @@
   padding: 0 16px 12px;
 }
 
-.game > header { display: flex; flex-wrap: wrap; align-items: center; gap: 4px 16px; padding-block: 8px }
-h1 { font-size: 1.5rem; font-weight: 500; font-style: italic; color: #f4ead2 }
-
 main { display: grid; grid-template-columns: minmax(0, 1fr) 340px; gap: 12px }
 
 @media (width < 960px) {

@@ -1,18 +1,22 @@
 import widgets/toasts
+import widgets/tooltips
 import ./panels/bench { Bench }
+import ./panels/masthead { Masthead }
 import ./panels/sheet { Sheet }
 import ./scene/stage { Stage }
+import ./sound/speaker { Speaker, WebAudio }
+
+with Speaker = WebAudio {}
 
 view Page() {
   <div class="game dark">
-    <header>
-      <h1>"Pipes on the Headland"</h1>
-    </header>
+    <Masthead/>
     <main>
       <Stage/>
       <Bench/>
       <Sheet/>
     </main>
     <toasts.ToastList/>
+    <tooltips.Tooltips/>
   </div>
 }

@@ -20,6 +20,7 @@ header { display: flex; flex-wrap: wrap; align-items: center; gap: 6px 12px; mar
 .bar { border-radius: 6px; cursor: pointer }
 .bar:hover { background: #fff7 }
 .bar[aria-pressed="true"] { background: #fffc; box-shadow: 0 0 0 1.5px #b07d1c }
+.bar.chiming { background: #ffd78299 }
 
 /* The shading rises with the wind, so the row reads as a chart of the gale. */
 .wind {

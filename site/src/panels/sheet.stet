@@ -27,6 +27,13 @@ view Transport() {
       <Icon name={if storm.is_blowing { icons.square } else { icons.wind }}/>
       if storm.is_blowing { "Stop the storm" } else { "Let the storm in" }
     </button>
+    <button
+      class="ghost"
+      on.click={if storm.chiming is none { storm.chime_tune() } else { storm.calm() }}
+    >
+      <Icon name={icons.music}/>
+      if storm.chiming is none { "Hear the tune" } else { "Stop the tune" }
+    </button>
     <Verdict/>
   </header>
 }
@@ -44,6 +51,7 @@ view Bar(time: Size, beat: Beat) {
   <button
     id="gust-{time + 1}"
     class="plain bar"
+    class.chiming={storm.chiming == time}
     aria-label="Gust {time + 1}: {describe(beat, @marks)}"
     aria-pressed={time == workshop.time}
     on.click={storm.try_gust(time)}

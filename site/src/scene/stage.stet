@@ -62,11 +62,7 @@ view Turf(plot: Plot) {
       if @tower is some(tower) {
         <Catchment mouth={tower.mouth}/>
       } else {
-        <path
-          class="drift"
-          d="M-1.5-38h3v16h-3zM-7 22h14l-7 19z"
-          transform="rotate({@gust.from.degrees()})"
-        />
+        <path class="drift" d="M-9 20l9 5l9-5l-9 21z" transform="rotate({@gust.from.degrees()})"/>
       }
     </g>
     if @tower is none { <text y="4">"{@knots}"</text> }

@@ -2,7 +2,11 @@
 import ../rules/headland { Headland }
 import ../rules/night { Stars }
 import ../rules/score { Mark, Score }
+import ../sound/cue
+import ../sound/speaker { Speaker }
 import ./workshop
+
+const trial_length = 600ms
 
 // `heard` counts the gusts that have blown so far.
 pub data Performance {
@@ -14,8 +18,12 @@ pub data Performance {
 }
 
 pub var latest: Performance? = none
+var chime_time = 0
 
 pub live is_blowing = blow.running
+
+// The gust whose notes are being chimed, while the tune is played by itself.
+pub live chiming: Int? = if chime_tune.running { @chime_time } else { none }
 
 // A score stays on the sheet while the builder mends the faults that it shows.
 pub live is_outdated = @latest is some(performance) and performance.headland != workshop.headland
@@ -31,6 +39,8 @@ pub fn marks_at(time: Int) -> List<Mark> {
 pub action blow() {
   restart if running
 
+  chime_tune.stop()
+  Speaker.play(cue.for_storm(workshop.headland, workshop.night))
   (tonight, built) = (copy workshop.night, copy workshop.headland)
   var performance = Performance {
     headland: built,
@@ -52,15 +62,35 @@ pub action blow() {
   @latest = Performance { ..performance, is_over: true }
 }
 
-pub fn calm() { blow.stop() }
+pub action chime_tune() {
+  restart if running
+
+  blow.stop()
+  cues = cue.for_tune(workshop.night)
+  Speaker.play(cues)
+  var chime_end = Clock.monotonic()
+  for time, chime in cues {
+    @chime_time = time
+    chime_end += chime.length
+    await sleep(chime_end - Clock.monotonic())
+  }
+}
+
+pub fn calm() {
+  blow.stop()
+  chime_tune.stop()
+  Speaker.hush()
+}
 
 pub fn try_gust(time: Int) {
   calm()
   workshop.pick_gust(time)
+  Speaker.play([cue.for_gust(workshop.headland, workshop.beat, trial_length)])
 }
 
-task calm_when_rebuilt {
-  run while @is_blowing and @is_outdated
+// A change to the towers stops any storm, and is heard at once in the gust that's blowing.
+task sound_each_change {
+  restart on workshop.change_count
 
-  calm()
+  if workshop.change_count > 0 { try_gust(workshop.time) }
 }

@@ -12,6 +12,7 @@ const new_pipe_note = 67
 pub live night = charted.nights[0]
 pub var headland = charted.nights[0].build([])
 pub var time: Size = 0
+pub var change_count = 0
 var selected_plot: Plot? = none
 
 pub live selected: Tower? = if @selected_plot is some(plot) {
@@ -45,6 +46,7 @@ fn change(make_change: fn(edit Headland) fails Refusal) -> ignorable Bool {
   }
 
   @headland = changed
+  @change_count += 1
   true
 }
 

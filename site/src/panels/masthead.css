@@ -1,0 +1,3 @@
+header { display: flex; flex-wrap: wrap; align-items: center; gap: 4px 20px; padding-block: 8px }
+h1 { margin: 0; font-size: clamp(1.2rem, 4vw, 1.6rem); font-weight: 500; font-style: italic; color: #f4ead2 }
+.tools { display: flex; margin-left: auto }

@@ -1,0 +1,44 @@
+// Sound leaves the page through this port, so that tests can listen to it.
+import browser
+import ./cue { Cue }
+import ./synth { Synth }
+
+pub port Speaker {
+  // This cuts off whatever was playing.
+  play(cues: [Cue])
+  hush()
+  set_muted(is_muted: Bool)
+}
+
+var instrument: Synth? = none
+var playing: GainNode? = none
+var volume = 1.0
+
+pub data WebAudio {}
+
+pub WebAudio is Speaker {
+  fn play(self, cues: [Cue]) { start(cues) }
+  fn hush(self) { stop() }
+  fn set_muted(self, is_muted: Bool) {
+    set_volume(if is_muted { 0.0 } else { 1.0 })
+  }
+}
+
+fn start(cues: [Cue]) {
+  // A browser allows sound only after a click or a key press, so this waits for the first sound.
+  if @instrument is none and window.supports("AudioContext") { @instrument = Synth(AudioContext()) }
+  stop()
+  ready = @instrument else return
+  ready.set_volume(@volume)
+  @playing = ready.play(cues)
+}
+
+fn stop() {
+  if @playing is some(phrase) and @instrument is some(ready) { ready.fade_out(phrase) }
+  @playing = none
+}
+
+fn set_volume(level: F64) {
+  @volume = level
+  if @instrument is some(ready) { ready.set_volume(level) }
+}
