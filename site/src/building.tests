@@ -1,7 +1,8 @@
 import test_tabs { css, open_tab }
-import ./helpers { raise, towers }
+import ./helpers { Ear, raise, towers }
+import ./sound/speaker { Speaker }
 
-with test_tabs
+with test_tabs, Speaker = Ear {}
 
 test "a click on the turf raises a tower that faces the wind" {
   tab = open_tab("/")

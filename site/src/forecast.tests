@@ -1,7 +1,8 @@
 import test_tabs { css, open_tab }
-import ./helpers { raise }
+import ./helpers { Ear, raise }
+import ./sound/speaker { Speaker }
 
-with test_tabs
+with test_tabs, Speaker = Ear {}
 
 test "the sheet gives each gust's wind, and its note on the right line of the staff" {
   tab = open_tab("/")

@@ -1,4 +1,15 @@
 import test_tabs { BrowserTab, css, wait }
+import ./sound/cue { Cue }
+import ./sound/speaker { Speaker }
+
+// A speaker that makes no sound. A test reads what it was asked to play from `Speaker.play.calls`.
+pub data Ear {}
+
+pub Ear is Speaker {
+  fn play(self, _cues: [Cue]) {}
+  fn hush(self) {}
+  fn set_muted(self, _is_muted: Bool) {}
+}
 
 // Columns and rows count from 1, as they do on the page. This uses the keyboard, since a tall tower
 // may cover the middle of the plot behind it.
@@ -24,4 +35,9 @@ pub fn build_three_blind_mice(tab: BrowserTab) {
 pub fn play_storm(tab: BrowserTab) {
   tab.click("Let the storm in")
   wait(20s)
+}
+
+pub fn go_to(tab: BrowserTab, title: Str) {
+  tab.click(css("#nights"))
+  tab.click(css("[role=option]", showing: title))
 }

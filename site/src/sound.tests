@@ -1,18 +1,10 @@
 import test_tabs { css, open_tab, wait }
-import ./helpers { build_three_blind_mice, play_storm, raise }
+import ./helpers { Ear, build_three_blind_mice, play_storm, raise }
 import ./rules/pitch
 import ./sound/cue { Cue }
 import ./sound/speaker { Speaker }
 
 with test_tabs
-
-type Ear {}
-
-Ear is Speaker {
-  fn play(self, _cues: [Cue]) {}
-  fn hush(self) {}
-  fn set_muted(self, _is_muted: Bool) {}
-}
 
 fn describe(one: Cue) -> Text {
   tones = one.tones.map(tone => " {pitch.name(tone.pitch)}{if tone.is_howl { "!" } else { "" }}")

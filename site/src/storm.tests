@@ -1,7 +1,8 @@
 import test_tabs { css, open_tab, wait }
-import ./helpers { build_three_blind_mice, play_storm, raise, raise_for }
+import ./helpers { Ear, build_three_blind_mice, play_storm, raise, raise_for }
+import ./sound/speaker { Speaker }
 
-with test_tabs
+with test_tabs, Speaker = Ear {}
 
 test "three tuned towers play the first night for three stars" {
   tab = open_tab("/")

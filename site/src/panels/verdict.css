@@ -1,5 +1,6 @@
 .verdict { display: flex; flex: 1 1 18rem; flex-wrap: wrap; align-items: center; gap: 2px 10px }
 .remark { margin: 0; font: italic 1.05rem var(--font-heading) }
+.next { margin-left: auto }
 .star-row { color: #c48a16; font-size: 1.3em; line-height: 1; white-space: nowrap }
 
 .tally { display: flex; gap: 6px; margin: 0; padding: 0; list-style: none; font-size: 0.85rem; font-weight: 600 }

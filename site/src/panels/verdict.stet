@@ -1,4 +1,6 @@
 // The line above the score, which sums up the latest storm.
+import icons { Icon }
+import ../rules/calendar { NightNumber }
 import ../rules/night { Stars }
 import ../state/storm { Performance }
 import ../state/workshop
@@ -44,6 +46,11 @@ view Tally(performance: Performance) {
     if missing > 0 { <li class="missing">"{missing} missing"</li> }
     if howls > 0 { <li class="howl">{howls.with_noun("howl", "howls")}</li> }
   </ul>
+  if performance.stars > 0 and NightNumber.of(workshop.number + 1) is some(next) {
+    <button class="primary next" on.click={storm.go_to(next)}>
+      "Next night" <Icon name={icons.arrow_right}/>
+    </button>
+  }
 }
 
 pub view StarRow(stars: Stars) {

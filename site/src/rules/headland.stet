@@ -1,9 +1,11 @@
 // The towers that stand on a piece of land, and the ways in which a builder may change them.
+import json { Json }
 import ./compass { Point }
 import ./land { Land, Plot }
 import ./pipe { Pipe }
 
 pub data Tower { plot: Plot, pipe: Pipe, mouth: Point }
+pub Tower is Json
 
 pub type Refusal = not_turf | occupied | no_pipes_left | no_tower
 

@@ -1,4 +1,5 @@
 // The top of the cliff, as a grid of plots. Columns run west to east, and rows north to south.
+import json { Json }
 import ./compass { Point }
 
 pub const columns = 6
@@ -7,6 +8,7 @@ pub const rows = 4
 pub type Column = Int where 0 <= it < columns
 pub type Row = Int where 0 <= it < rows
 pub data Plot { column: Column, row: Row }
+pub Plot is Json
 
 pub fn Plot.at(column: Int, row: Int) -> Plot? {
   Plot { column: try Column.of(column), row: try Row.of(row) }

@@ -1,4 +1,5 @@
 // One organ pipe: the note that its length gives, and what it does in a wind.
+import json { Json }
 import ./pitch { Pitch }
 
 pub type Knots = Int where 0 <= it <= 99
@@ -22,6 +23,7 @@ const decimeters_by_cut = [
 ]
 
 pub data Pipe { kind: Kind, cut: Cut }
+pub Pipe is Json
 
 pub type Voice = silent | base | jumped
 

@@ -1,4 +1,5 @@
 // Plays the night through the towers, and keeps the score that it leaves.
+import ../rules/calendar { NightNumber }
 import ../rules/headland { Headland }
 import ../rules/night { Stars }
 import ../rules/score { Mark, Score }
@@ -60,6 +61,7 @@ pub action blow() {
 
   workshop.pick_gust(performance.score.first_fault() else workshop.time)
   @latest = Performance { ..performance, is_over: true }
+  workshop.award(performance.stars)
 }
 
 pub action chime_tune() {
@@ -80,6 +82,12 @@ pub fn calm() {
   blow.stop()
   chime_tune.stop()
   Speaker.hush()
+}
+
+pub fn go_to(number: NightNumber) {
+  calm()
+  @latest = none
+  workshop.open(number)
 }
 
 pub fn try_gust(time: Int) {

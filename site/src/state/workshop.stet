@@ -1,19 +1,29 @@
 // The night that's being worked on, its towers, and the tower and the gust that are picked out.
+import storage
 import widgets/toasts
-import ../rules/charted
+import ../rules/calendar { NightNumber }
 import ../rules/compass { Point }
 import ../rules/headland { Headland, Refusal, Tower }
 import ../rules/land { Plot }
+import ../rules/logbook { Logbook }
+import ../rules/night { Stars }
 import ../rules/pipe { Cut, Kind, Pipe }
 import ../rules/reading
 
 const new_pipe_note = 67
 
-pub live night = charted.nights[0]
-pub var headland = charted.nights[0].build([])
+live saved_number = storage.slot<NightNumber>("night", 1)
+live saved = storage.slot("logbook", Logbook {})
+
+// Each tab can be on its own night, so the saved number is only where a visit begins.
+pub var number: NightNumber = @saved_number.value
 pub var time: Size = 0
 pub var change_count = 0
 var selected_plot: Plot? = none
+
+pub live progress = @saved.value
+pub live night = calendar.night_for(@number)
+pub live headland = @night.build(@progress.plan(@number))
 
 pub live selected: Tower? = if @selected_plot is some(plot) {
   @headland.tower_at(plot)
@@ -31,6 +41,22 @@ table explain(refusal: Refusal) -> Str {
   :no_tower      => "That tower has gone."
 }
 
+pub fn open(number: NightNumber) {
+  (@number, @time, @selected_plot) = (number, 0, none)
+  @saved_number.set(number)
+}
+
+pub fn award(stars: Stars) {
+  tonight = @number
+  @saved.change(it => it.award(tonight, stars))
+}
+
+fn save(towers: List<Tower>) {
+  tonight = @number
+  @saved.change(it => it.plans[tonight] = copy towers)
+  @change_count += 1
+}
+
 pub fn select(plot: Plot?) { @selected_plot = plot }
 
 pub fn pick_gust(time: Int) {
@@ -45,8 +71,7 @@ fn change(make_change: fn(edit Headland) fails Refusal) -> ignorable Bool {
     return false
   }
 
-  @headland = changed
-  @change_count += 1
+  save(changed.towers)
   true
 }
 

@@ -1,0 +1,76 @@
+import test_tabs { css, open_blank_tab, open_tab, wait }
+import ./helpers { Ear, build_three_blind_mice, go_to, play_storm, raise, raise_for, towers }
+import ./sound/speaker { Speaker }
+
+with test_tabs, Speaker = Ear {}
+
+test "a night that's played leads on to the next" {
+  tab = open_tab("/")
+  play_storm(tab)
+  expect not tab.is_visible("Next night")
+  build_three_blind_mice(tab)
+  play_storm(tab)
+  tab.click("Next night")
+  expect tab.texts(css("#nights")) == ["Night 2 Frère Jacques"]
+  expect towers(tab) == [] and tab.count(css(".mark")) == 0 and tab.is_visible("Gust 1 wants C4")
+}
+
+test "each night keeps its towers and its best stars, through a reload" {
+  tab = open_tab("/")
+  build_three_blind_mice(tab)
+  play_storm(tab)
+  tab.click("Pull down")
+  play_storm(tab)
+  go_to(tab, "Frère Jacques")
+  raise(tab, 4, 4)
+  tab.reload()
+  expect towers(tab) == ["G4"]
+  go_to(tab, "Three Blind Mice")
+  expect towers(tab) == ["D4", "E4"]
+  tab.click(css("#nights"))
+  expect tab.texts(css(".star-row"))[..2] == ["★★★", "☆☆☆"]
+}
+
+test "leaving in the middle of a storm stops it, and earns nothing" {
+  tab = open_tab("/")
+  build_three_blind_mice(tab)
+  tab.click("Let the storm in")
+  go_to(tab, "Drunken Sailor")
+  wait(10s)
+  expect tab.is_visible("Gust 1 wants A4") and tab.count(css(".mark")) == 0
+  tab.click(css("#gust-20"))
+  go_to(tab, "Three Blind Mice")
+  tab.click(css("#nights"))
+  expect tab.texts(css(".star-row"))[..4] == ["☆☆☆", "☆☆☆", "☆☆☆", "☆☆☆"]
+}
+
+test "a horn keeps the flute's note, and jumps a fifth in the strong gusts" {
+  tab = open_tab("/")
+  raise(tab, 3, 3)
+  expect tab.is_disabled("Horn")
+  go_to(tab, "Twinkle, Twinkle")
+  raise_for(tab, 3, "14", 3, 3)
+  expect tab.texts(css(".sound.howl")) == ["C5↑"]
+  tab.click("Horn")
+  expect tab.texts(css(".sound")) == ["G4↑"] and tab.texts(css(".length")) == ["8.0 m"]
+  play_storm(tab)
+  expect tab.texts(css(".names .played")) == ["C4", "C4", "G4", "G4", "G4"]
+}
+
+test "two tabs build on the same headland without losing a tower" {
+  (first, second) = (open_tab("/"), open_tab("/"))
+  raise_for(first, 1, "10", 2, 3)
+  raise_for(second, 2, "12", 3, 2)
+  first.click("Shorter")
+  expect towers(first) == ["D4", "F4"] and towers(second) == ["D4", "F4"]
+}
+
+test "the game can be played when storage is damaged or full" {
+  tab = open_blank_tab()
+  tab.store(:local, "logbook", "[nonsense")
+  tab.store(:local, "night", "0")
+  tab.visit("/")
+  tab.set_storage_full(true)
+  build_three_blind_mice(tab)
+  expect towers(tab) == ["C4", "D4", "E4"]
+}

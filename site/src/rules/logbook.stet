@@ -1,0 +1,20 @@
+// What's kept between visits: each night's towers, and the most stars that it has earned.
+import json { Json }
+import ./headland { Tower }
+import ./night { Stars }
+
+pub data Logbook { plans: Map<Int, List<Tower>> = Map(), stars: Map<Int, Stars> = Map() }
+pub Logbook is Json
+
+pub fn Logbook.plan(self, night_number: Int) -> List<Tower> { @plans.get(night_number) else [] }
+
+pub fn Logbook.best(self, night_number: Int) -> Stars { @stars.get(night_number) else 0 }
+
+pub fn Logbook.award(edit self, night_number: Int, stars: Stars) {
+  claim @best(night_number) == max(stars, old @best(night_number))
+  claim every other: Int {
+    other == night_number or @best(other) == (old self).best(other)
+  }
+
+  @stars[night_number] = max(stars, @best(night_number))
+}
