@@ -16,7 +16,7 @@ pub fn Synth.new(context: BaseAudioContext) -> Synth {
   limiter = DynamicsCompressorNode(context, threshold: -12, knee: 8, ratio: 16)
   echo = ConvolverNode(context, buffer: white_noise(context, 2.4, fade: 3.0))
   air.connect(limiter)
-  air.connect(echo).connect(GainNode(context, gain: 0.55)).connect(limiter)
+  air.connect(echo).connect(GainNode(context, gain: 0.3)).connect(limiter)
   limiter.connect(volume).connect(context.destination)
   Synth { context, noise: white_noise(context, 2.0, fade: 0.0), air, volume }
 }
@@ -82,7 +82,7 @@ fn Synth.blow(self, output: AudioNode, cues: [Cue], start: F64) {
   var time = start
   for one in cues {
     band.frequency.set_target_at_time(160.0 + 11.0 * F64(one.wind), time, 0.2)
-    level.gain.set_target_at_time(0.035 * F64(one.wind).sqrt(), time, 0.12)
+    level.gain.set_target_at_time(0.045 * F64(one.wind).sqrt(), time, 0.12)
     time += seconds_in(one)
   }
 
@@ -102,7 +102,7 @@ fn Synth.sound_pipe(self, output: AudioNode, tone: Tone, start: F64, end: F64) {
 
   // A note lets go a little early, so that a repeated one is heard twice.
   level = GainNode(@context, gain: 0)
-  level.gain.set_target_at_time(0.2, start, 0.025)
+  level.gain.set_target_at_time(0.27, start, 0.025)
   level.gain.set_target_at_time(0.0, end - 0.08, 0.035)
   level.connect(StereoPannerNode(@context, pan: pan)).connect(output)
 
