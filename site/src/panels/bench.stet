@@ -1,20 +1,58 @@
 // The workbench, where the selected tower is cut and turned.
 import icons { Icon }
+import widgets/dialog
 import ../rules/compass { Point }
 import ../rules/headland { Tower }
 import ../rules/pipe { Pipe }
 import ../rules/pitch
 import ../rules/wind
 import ../state/workshop
+import ./tool { Tool }
 
 pub view Bench() {
   <aside aria-label="Workbench" tabindex="-1">
     <p class="advice">{workshop.night.advice}</p>
     if workshop.selected is some(tower) { <TowerControls tower={tower}/> } else { <Steps/> }
-    <footer>
-      <span>"{workshop.headland.towers.size} of {workshop.headland.allowance} pipes in use"</span>
-    </footer>
+    <Footer/>
   </aside>
+}
+
+action offer_keepers_plan() {
+  skip if running
+
+  detail = "It gives away one answer, and replaces your towers. Undo brings yours back."
+  if await dialog.confirm(
+    "Show the keeper's plan?",
+    detail: detail,
+    accept: "Show me",
+    decline: "Keep trying",
+  ) {
+    workshop.replace_all(copy workshop.night.keepers_plan)
+  }
+}
+
+view Footer() {
+  standing = workshop.headland.towers.size
+
+  <footer>
+    <span>"{standing} of {workshop.headland.allowance} pipes in use"</span>
+    <Tool label="Undo" disabled={not workshop.history.can_undo()} on.click={workshop.step_back()}>
+      <Icon name={icons.undo_2}/>
+    </Tool>
+    <Tool
+      label="Redo"
+      disabled={not workshop.history.can_redo()}
+      on.click={workshop.step_forward()}
+    >
+      <Icon name={icons.redo_2}/>
+    </Tool>
+    <Tool label="Clear the headland" disabled={standing == 0} on.click={workshop.replace_all([])}>
+      <Icon name={icons.eraser}/>
+    </Tool>
+    <Tool label="Show the keeper's plan" on.click={offer_keepers_plan()}>
+      <Icon name={icons.lightbulb}/>
+    </Tool>
+  </footer>
 }
 
 view Steps() {

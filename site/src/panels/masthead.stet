@@ -7,6 +7,7 @@ import ../rules/charted
 import ../sound/speaker { Speaker }
 import ../state/storm
 import ../state/workshop
+import ./tool { Tool }
 import ./verdict { StarRow }
 
 pub view Masthead() {
@@ -43,13 +44,7 @@ view Mute() {
     Speaker.set_muted(@muted.value)
   }
 
-  <button
-    class="ghost icon"
-    aria-label="Mute"
-    data-tip="Mute"
-    aria-pressed={@muted.value}
-    on.click={@muted.set(not @muted.value)}
-  >
+  <Tool label="Mute" aria-pressed={@muted.value} on.click={@muted.set(not @muted.value)}>
     <Icon name={if @muted.value { icons.volume_x } else { icons.volume_2 }}/>
-  </button>
+  </Tool>
 }

@@ -1,5 +1,6 @@
 // The night that's being worked on, its towers, and the tower and the gust that are picked out.
 import storage
+import extra/undo
 import widgets/toasts
 import ../rules/calendar { NightNumber }
 import ../rules/compass { Point }
@@ -13,13 +14,17 @@ import ../rules/reading
 const new_pipe_note = 67
 
 live saved_number = storage.slot<NightNumber>("night", 1)
-live saved = storage.slot("logbook", Logbook {})
+live saved = storage.slot("logbook", Logbook {}, on.outside_change: forget_history())
 
 // Each tab can be on its own night, so the saved number is only where a visit begins.
 pub var number: NightNumber = @saved_number.value
 pub var time: Size = 0
 pub var change_count = 0
 var selected_plot: Plot? = none
+pub var history = undo.History<List<Tower>>.new()
+
+// Finding a note takes several cuts, which are undone together. This is the tower that's being cut.
+var being_cut: Plot? = none
 
 pub live progress = @saved.value
 pub live night = calendar.night_for(@number)
@@ -44,6 +49,12 @@ table explain(refusal: Refusal) -> Str {
 pub fn open(number: NightNumber) {
   (@number, @time, @selected_plot) = (number, 0, none)
   @saved_number.set(number)
+  forget_history()
+}
+
+fn forget_history() {
+  @history.clear()
+  @being_cut = none
 }
 
 pub fn award(stars: Stars) {
@@ -55,6 +66,17 @@ fn save(towers: List<Tower>) {
   tonight = @number
   @saved.change(it => it.plans[tonight] = copy towers)
   @change_count += 1
+  @being_cut = none
+}
+
+pub fn step_back() {
+  var towers = copy @headland.towers
+  if @history.undo(edit towers) { save(towers) }
+}
+
+pub fn step_forward() {
+  var towers = copy @headland.towers
+  if @history.redo(edit towers) { save(towers) }
 }
 
 pub fn select(plot: Plot?) { @selected_plot = plot }
@@ -63,15 +85,18 @@ pub fn pick_gust(time: Int) {
   if 0 <= time < @night.beats.size { @time = time }
 }
 
-// Every change to the towers comes through here. If it's refused, this says why and returns false.
-fn change(make_change: fn(edit Headland) fails Refusal) -> ignorable Bool {
+// Makes a change that can be undone. If it's refused, this says why and returns false.
+fn change(make_change: fn(edit Headland) fails Refusal, cuts: Plot? = none) -> ignorable Bool {
   var changed = copy @headland
   make_change(edit changed) catch refusal {
     toasts.show(explain(refusal), kind: :warning)
     return false
   }
 
+  if changed == @headland { return true }
+  if cuts is none or cuts != @being_cut { @history.record(@headland.towers) }
   save(changed.towers)
+  @being_cut = cuts
   true
 }
 
@@ -89,7 +114,9 @@ fn rebuild(alter: fn(Tower) -> Tower) {
 }
 
 pub fn cut_to(cut: Cut) {
-  rebuild(tower => Tower { ..tower, pipe: Pipe { ..tower.pipe, cut } })
+  tower = @selected else return
+  recut = Tower { ..tower, pipe: Pipe { ..tower.pipe, cut } }
+  change(it => it.rebuild(tower.plot, recut), cuts: tower.plot)
 }
 
 pub fn lengthen(marks: Int) {
@@ -107,4 +134,10 @@ pub fn face(mouth: Point) { rebuild(tower => Tower { ..tower, mouth }) }
 pub fn pull_down() {
   tower = @selected else return
   change(it => it.pull_down(tower.plot))
+}
+
+pub fn replace_all(plan: [Tower]) {
+  built = @night.build(plan)
+  change(it => it = copy built)
+  @selected_plot = none
 }

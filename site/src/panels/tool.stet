@@ -1,0 +1,4 @@
+// A button that shows only an icon, and gives its label as a tooltip.
+pub view Tool(label: Str, children: view(), ...button) {
+  <button class="ghost icon" aria-label={label} data-tip={label} ...>children()</button>
+}

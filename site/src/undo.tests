@@ -1,0 +1,63 @@
+import test_tabs { css, open_tab }
+import ./helpers { Ear, build_three_blind_mice, go_to, play_storm, raise, towers }
+import ./sound/speaker { Speaker }
+
+with test_tabs, Speaker = Ear {}
+
+test "a run of cuts is undone as one step, and a press that changes nothing isn't a step" {
+  tab = open_tab("/")
+  raise(tab, 3, 3)
+  for _ in 0..3 { tab.click("Longer") }
+  tab.click("Face south-west")
+  tab.click("Undo")
+  expect towers(tab) == ["G4"]
+  tab.click("Undo")
+  expect towers(tab) == [] and tab.is_disabled("Undo")
+  tab.click("Redo")
+  tab.click("Redo")
+  expect towers(tab) == ["E4"] and tab.is_disabled("Redo")
+}
+
+test "a cut that follows an undo is a step of its own" {
+  tab = open_tab("/")
+  raise(tab, 3, 3)
+  tab.click("Longer")
+  tab.click("Undo")
+  tab.click("Shorter")
+  tab.click("Undo")
+  expect towers(tab) == ["G4"]
+}
+
+test "undoing a clearance brings back the towers and their verdict" {
+  tab = open_tab("/")
+  build_three_blind_mice(tab)
+  play_storm(tab)
+  tab.click("Clear the headland")
+  expect towers(tab) == [] and not tab.is_visible("6 of 6 played")
+  tab.click("Undo")
+  expect towers(tab) == ["C4", "D4", "E4"] and tab.is_visible("6 of 6 played")
+}
+
+test "undo never reaches into another night, or over another tab's work" {
+  tab = open_tab("/")
+  raise(tab, 3, 3)
+  go_to(tab, "Frère Jacques")
+  expect tab.is_disabled("Undo")
+  raise(tab, 3, 3)
+  expect tab.is_enabled("Undo")
+  raise(open_tab("/"), 4, 3)
+  expect tab.is_disabled("Undo")
+}
+
+test "the keeper's plan is shown only after asking, and can be undone" {
+  tab = open_tab("/")
+  raise(tab, 3, 3)
+  tab.click("Show the keeper's plan")
+  tab.click("Keep trying")
+  expect towers(tab) == ["G4"]
+  tab.click("Show the keeper's plan")
+  tab.click("Show me")
+  expect towers(tab) == ["D4", "C4", "E4"]
+  tab.click("Undo")
+  expect towers(tab) == ["G4"]
+}
