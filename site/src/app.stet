@@ -6,11 +6,12 @@ import ./panels/masthead { Masthead }
 import ./panels/sheet { Sheet }
 import ./scene/stage { Stage }
 import ./sound/speaker { Speaker, WebAudio }
+import ./state/commands
 
 with Speaker = WebAudio {}
 
 view Page() {
-  <div class="game dark">
+  <div class="game dark" on.keydown={commands.press(event)}>
     <Masthead/>
     <main>
       <Stage/>

@@ -110,6 +110,7 @@ view Length(fitted: Pipe) {
       max={pipe.longest_cut}
       value={fitted.cut}
       on.input={workshop.cut_to(value)}
+      on.keydown={if event.key.starts_with("Arrow") { event.stop_propagation() }}
     />
     <button
       class="icon small"

@@ -23,7 +23,7 @@ pub view Sheet() {
 
 view Transport() {
   <header>
-    <button class="storm" on.click={if storm.is_blowing { storm.calm() } else { storm.blow() }}>
+    <button class="storm" on.click={storm.toggle()}>
       <Icon name={if storm.is_blowing { icons.square } else { icons.wind }}/>
       if storm.is_blowing { "Stop the storm" } else { "Let the storm in" }
     </button>

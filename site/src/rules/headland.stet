@@ -36,6 +36,13 @@ pub fn Headland.is_vacant(self, plot: Plot) -> Bool {
   @land.turf.has(plot) and @towers.all(tower => tower.plot != plot)
 }
 
+// The nearest vacant plot in a straight line, past any towers and crags.
+pub fn Headland.next_vacant(self, from: Plot, toward: Point) -> Plot? {
+  var plot = try from.neighbor(toward)
+  while not @is_vacant(plot) { plot = try plot.neighbor(toward) }
+  plot
+}
+
 fn Headland.check_vacant(self, plot: Plot) {
   if not @land.turf.has(plot) { fail Refusal.not_turf }
   if not @is_vacant(plot) { fail Refusal.occupied }

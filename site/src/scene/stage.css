@@ -1,6 +1,6 @@
 .stage { position: relative; overflow: clip; border-radius: 14px; user-select: none }
 .layers { position: relative }
-.field { position: absolute; inset: 0; width: 100%; will-change: transform }
+.field { position: absolute; inset: 0; width: 100%; will-change: transform; touch-action: none }
 
 .turf { cursor: pointer; outline: none }
 .turf rect { fill: #d7ffe90d; stroke: #d7ffe924; stroke-width: 1.5; transition: fill 0.2s }
@@ -10,11 +10,11 @@
 .turf.sheltered text { fill: #b5ceff; opacity: 1 }
 .turf:hover rect { stroke: #fffa }
 .turf.selected rect { stroke: var(--song); stroke-width: 3 }
-.turf:focus-visible rect { stroke: white; stroke-width: 4 }
+.turf:is(:focus-visible, .landing) rect { stroke: white; stroke-width: 4 }
 
 .catchment { fill: #ffe6ae; pointer-events: none }
 .crag { pointer-events: none }
-.tower { cursor: pointer }
+.tower { cursor: grab }
 
 /* A phone leaves out the mainland, so that the plots are large enough for a finger. */
 @media (width < 600px) {

@@ -3,10 +3,11 @@ import ../rules/compass { Point }
 import ../rules/land { Plot }
 import ../rules/reading { Reading }
 import ../rules/wind
+import ../state/dragging
 import ../state/workshop
 import ./projection { flat, height, width }
 import ./scenery { Scenery }
-import ./towers { Crag, Metals, TowerPicture }
+import ./towers { Crag, Grip, Metals, TowerPicture }
 import ./weather { Weather }
 
 fn placed(plot: Plot) -> Text { "translate({projection.center(plot).text()})" }
@@ -17,7 +18,15 @@ pub view Stage() {
   <div class="stage">
     <div class="layers">
       <Scenery ground={@ground}/>
-      <svg class="field" viewBox="0 0 {width} {height}" role="group" aria-label="The headland">
+      <svg
+        class="field"
+        viewBox="0 0 {width} {height}"
+        role="group"
+        aria-label="The headland"
+        on.pointermove={dragging.follow(event)}
+        on.pointerup={dragging.release(event)}
+        on.pointercancel={dragging.cancel()}
+      >
         <Metals/>
         for plot in @ground.turf key plot.name() { <Turf plot={plot}/> }
         // Nearer rows are drawn later, so that they cover those behind.
@@ -49,6 +58,7 @@ view Turf(plot: Plot) {
     class="turf"
     class.sheltered={@knots < @gust.knots}
     class.selected={workshop.selected?.plot == plot}
+    class.landing={dragging.landing == plot}
     transform={placed(plot)}
     role="button"
     tabindex="0"
@@ -77,10 +87,18 @@ view Catchment(mouth: Point) {
   </g>
 }
 
+// The empty handlers make each part follow the pointer, whose moves then bubble to the picture.
 view Standing(reading: Reading) {
-  plot = reading.tower.plot
+  tower = reading.tower
 
-  <g class="tower" transform={placed(plot)} on.pointerdown={workshop.select(plot)}>
-    <TowerPicture reading={reading} time={workshop.time}/>
+  <g class="tower" transform="translate({dragging.foot_of(tower.plot).text()})">
+    <g on.pointerdown={dragging.grab(tower, :body, event)} on.pointermove={}>
+      <TowerPicture reading={reading} time={workshop.time}/>
+    </g>
+    if workshop.selected == tower {
+      <g on.pointerdown={dragging.grab(tower, :grip, event)} on.pointermove={}>
+        <Grip fitted={tower.pipe}/>
+      </g>
+    }
   </g>
 }

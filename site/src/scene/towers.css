@@ -6,6 +6,8 @@
 .bands { fill: none; stroke: #0005; stroke-width: 1.5 }
 .mouth { fill: #121726 }
 .mouth.sounding { fill: #ffb43c }
+.grip { fill: #121726; cursor: ns-resize }
+.grip circle { fill: var(--song); stroke: transparent; stroke-width: 10 }
 .rock { fill: #4a556e }
 .rock.lit { fill: #727e98 }
 .rock.unlit { fill: #323a51 }

@@ -107,6 +107,13 @@ view Mouth(toward: Point, is_sounding: Bool) {
   />
 }
 
+pub view Grip(fitted: Pipe) {
+  <g class="grip" transform="translate(30 {top_of(fitted) + 4.0})">
+    <circle r="11"/>
+    <path d="M0-7l4 5h-8zM0 7l4-5h-8z"/>
+  </g>
+}
+
 pub view Crag() {
   <ellipse class="shadow" cx="8" cy="9" rx="42" ry="12"/>
   <path class="rock" d="M-34 8l9-30l12-8l7-26l17 6l9 28l9 5l7 26l-32 8z"/>

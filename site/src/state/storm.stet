@@ -84,6 +84,10 @@ pub fn calm() {
   Speaker.hush()
 }
 
+pub fn toggle() {
+  if @is_blowing { calm() } else { blow() }
+}
+
 pub fn go_to(number: NightNumber) {
   calm()
   @latest = none

@@ -131,6 +131,17 @@ pub fn swap_pipe(kind: Kind) {
 
 pub fn face(mouth: Point) { rebuild(tower => Tower { ..tower, mouth }) }
 
+pub fn turn(steps: Int) {
+  rebuild(tower => Tower { ..tower, mouth: tower.mouth.turned(steps) })
+}
+
+pub fn move_to(plot: Plot) { rebuild(tower => Tower { ..tower, plot }) }
+
+pub fn move_toward(point: Point) {
+  tower = @selected else return
+  if @headland.next_vacant(tower.plot, point) is some(plot) { move_to(plot) }
+}
+
 pub fn pull_down() {
   tower = @selected else return
   change(it => it.pull_down(tower.plot))

@@ -1,0 +1,53 @@
+// The keyboard's shortcuts.
+import widgets/shortcuts { Command }
+import ../rules/compass { Point }
+import ./dragging
+import ./storm
+import ./workshop
+
+pub type Action =
+  | play
+  | gust(Int)
+  | lengthen(Int)
+  | turn(Int)
+  | move(Point)
+  | pull_down
+  | let_go
+  | undo
+  | redo
+
+pub const all: List<Command<Action>> = [
+  Command { id: :play, label: "Start or stop the storm", keys: "p" },
+  Command { id: :gust(-1), label: "Earlier gust", keys: "left" },
+  Command { id: :gust(1), label: "Later gust", keys: "right" },
+  Command { id: :lengthen(1), label: "Longer pipe", keys: "r" },
+  Command { id: :lengthen(-1), label: "Shorter pipe", keys: "f" },
+  Command { id: :turn(-1), label: "Turn the mouth left", keys: "q" },
+  Command { id: :turn(1), label: "Turn the mouth right", keys: "e" },
+  Command { id: :move(:north), label: "Move north", keys: "w" },
+  Command { id: :move(:west), label: "Move west", keys: "a" },
+  Command { id: :move(:south), label: "Move south", keys: "s" },
+  Command { id: :move(:east), label: "Move east", keys: "d" },
+  Command { id: :pull_down, label: "Pull the tower down", keys: "x" },
+  Command { id: :let_go, label: "Let go of the tower", keys: "escape" },
+  Command { id: :undo, label: "Undo", keys: "mod+z" },
+  Command { id: :redo, label: "Redo", keys: "mod+shift+z" },
+]
+
+var listener = shortcuts.Listener()
+
+pub fn press(key: KeyEvent) {
+  chosen = @listener.press(key, all) else return
+  dragging.cancel()
+  match chosen {
+    :play => storm.toggle()
+    :gust(steps) => storm.try_gust((workshop.time + steps).floor_mod(workshop.night.beats.size))
+    :lengthen(marks) => workshop.lengthen(marks)
+    :turn(steps) => workshop.turn(steps)
+    :move(toward) => workshop.move_toward(toward)
+    :pull_down => workshop.pull_down()
+    :let_go => workshop.select(none)
+    :undo => workshop.step_back()
+    :redo => workshop.step_forward()
+  }
+}
