@@ -74,3 +74,15 @@ test "the game can be played when storage is damaged or full" {
   build_three_blind_mice(tab)
   expect towers(tab) == ["C4", "D4", "E4"]
 }
+
+test "an uncharted night can be won, and brings another into the list" {
+  tab = open_tab("/")
+  go_to(tab, "The Biscay Reel")
+  tab.click("Show the keeper's plan")
+  tab.click("Show me")
+  play_storm(tab)
+  expect tab.texts(css(".tally li")) == ["14 of 14 played"]
+  go_to(tab, "Three Blind Mice")
+  tab.click(css("#nights"))
+  expect tab.texts(css("[role=option] .title"))[8..] == ["The Biscay Reel", "The Viking Lullaby"]
+}

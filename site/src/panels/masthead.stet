@@ -18,19 +18,23 @@ pub view Masthead() {
   </header>
 }
 
+// The list has every charted night, and always one that hasn't been tried yet.
 view NightPicker() {
+  live furthest = max(workshop.progress.furthest(), max(charted.nights.size, workshop.number))
+  live last_listed = min(@furthest, calendar.last_night - 1) + 1
+
   <menus.Select id="nights" class="nights" popup_label="Nights">
     view label() {
       <span><span class="muted">"Night {workshop.number} "</span> {workshop.night.title}</span>
     }
-    for i, night in charted.nights key i { <NightOption number={i + 1} title={night.title}/> }
+    for number in 1..=@last_listed { <NightOption number={number}/> }
   </menus.Select>
 }
 
-view NightOption(number: NightNumber, title: Str) {
+view NightOption(number: NightNumber) {
   <menus.Option selected={number == workshop.number} on.click={storm.go_to(number)}>
     <span class="muted">"{number}"</span>
-    <span class="title">{title}</span>
+    <span class="title">{calendar.title_of(number)}</span>
     <StarRow stars={workshop.progress.best(number)}/>
   </menus.Option>
 }

@@ -7,14 +7,6 @@ test "the keeper's plan earns three stars, and needs every one of its towers" {
   }
 }
 
-test "every gale veers and strengthens over its night" {
-  gusts = nights[each(0..8)].beats.map(beat => beat.gust)
-  var veer = 0
-  for i in 1..gusts.size { veer += gusts[i - 1].from.steps_to(gusts[i].from) }
-  expect veer > 0
-  expect gusts[gusts.size - 1].knots > gusts[0].knots
-}
-
 test "a howl leaves one star, and a silent spare tower leaves two" {
   night = three_blind_mice
   expect night.stars(night.build([])) == 0

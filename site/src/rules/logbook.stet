@@ -18,3 +18,6 @@ pub fn Logbook.award(edit self, night_number: Int, stars: Stars) {
 
   @stars[night_number] = max(stars, @best(night_number))
 }
+
+// The latest night that has been built on or played.
+pub fn Logbook.furthest(self) -> Int { (@plans.keys() + @stars.keys()).max() else 0 }
