@@ -3,6 +3,7 @@ import widgets/toasts
 import widgets/tooltips
 import ./panels/bench { Bench }
 import ./panels/masthead { Masthead }
+import ./panels/report { Report }
 import ./panels/sheet { Sheet }
 import ./scene/stage { Stage }
 import ./sound/speaker { Speaker, WebAudio }
@@ -17,6 +18,7 @@ view Page() {
       <Stage/>
       <Bench/>
       <Sheet/>
+      <Report/>
     </main>
     <dialog.ConfirmDialog/>
     <toasts.ToastList/>

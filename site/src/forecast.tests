@@ -1,5 +1,5 @@
 import test_tabs { css, open_tab }
-import ./helpers { Ear, raise }
+import ./helpers { Ear, go_to, raise, raise_for }
 import ./sound/speaker { Speaker }
 
 with test_tabs, Speaker = Ear {}
@@ -27,4 +27,21 @@ test "picking a gust swings the wakes round, and new towers face it" {
     and tab.texts("Turf, column 4, row 2") == ["18"]
   raise(tab, 1, 2)
   expect tab.is_visible("G4 flute facing west, column 1, row 2")
+}
+
+test "the report traces a gust to every mouth" {
+  tab = open_tab("/")
+  expect tab.is_visible("Raise a tower, and its wind will be traced here.")
+  go_to(tab, "Twinkle, Twinkle")
+  raise_for(tab, 3, "19", 3, 3)
+  raise_for(tab, 5, "5", 3, 2)
+  raise_for(tab, 5, "10", 5, 2)
+  raise_for(tab, 8, "9", 3, 1)
+  tab.click(css("#gust-3"))
+  expect tab.texts(css(".report tbody tr")) == [
+    "G3 flute 42 kn S, head-on 42 kn 10 kn Plays G4, jumped",
+    "A4 flute 21 kn SW, glancing 10 kn 10 kn Silent",
+    "E4 flute 42 kn SW, glancing 21 kn 10 kn Howls E4",
+    "F4 flute 10 kn W, turned away 0 kn 10 kn Silent",
+  ]
 }
