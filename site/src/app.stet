@@ -8,8 +8,11 @@ import ./panels/sheet { Sheet }
 import ./scene/stage { Stage }
 import ./sound/speaker { Speaker, WebAudio }
 import ./state/commands
+import ./state/sharing
 
 with Speaker = WebAudio {}
+
+task follow_link { await sharing.open_link() }
 
 view Page() {
   <div class="game dark" on.keydown={commands.press(event)}>

@@ -5,6 +5,7 @@ import widgets/menus
 import ../rules/calendar { NightNumber }
 import ../rules/charted
 import ../sound/speaker { Speaker }
+import ../state/sharing
 import ../state/storm
 import ../state/workshop
 import ./tool { Tool }
@@ -14,7 +15,12 @@ pub view Masthead() {
   <header>
     <h1>"Pipes on the Headland"</h1>
     <NightPicker/>
-    <div class="tools"><Mute/></div>
+    <div class="tools">
+      <Tool label="Copy a link to these towers" on.click={sharing.copy_link()}>
+        <Icon name={icons.link}/>
+      </Tool>
+      <Mute/>
+    </div>
   </header>
 }
 

@@ -100,9 +100,9 @@ pub fn try_gust(time: Int) {
   Speaker.play([cue.for_gust(workshop.headland, workshop.beat, trial_length)])
 }
 
-// A change to the towers stops any storm, and is heard at once in the gust that's blowing.
+// A change to the towers stops any storm. Work on a tower is heard at once, in the chosen gust.
 task sound_each_change {
   restart on workshop.change_count
 
-  if workshop.change_count > 0 { try_gust(workshop.time) }
+  if workshop.selected is none { calm() } else { try_gust(workshop.time) }
 }
