@@ -24,6 +24,7 @@ hgroup { display: grid; gap: 0 }
 
 .steps { display: grid; gap: 14px; margin: 6px 0; padding-left: 1.4rem; color: #b4c0d8 }
 .steps b, .steps li::marker { color: var(--song); font-weight: 600 }
+.legend { font-size: 0.87rem; color: var(--muted-foreground) }
 
 .controls { display: grid; flex: 1; align-content: space-between; gap: 8px; max-height: 27rem }
 .caption { font-size: 0.82rem; color: var(--muted-foreground) }

@@ -66,6 +66,9 @@ view Steps() {
     <li><b>"Cut the pipe"</b> " until it sings the note. Longer is lower."</li>
     <li><b>"Let the storm in,"</b> " and listen."</li>
   </ol>
+  <p class="legend">
+    "Each plot shows its wind in knots, and the dark ones are sheltered. Drag a tower to move it."
+  </p>
 }
 
 view TowerControls(tower: Tower) {

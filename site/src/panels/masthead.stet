@@ -8,10 +8,13 @@ import ../sound/speaker { Speaker }
 import ../state/sharing
 import ../state/storm
 import ../state/workshop
+import ./handbook { Handbook }
 import ./tool { Tool }
 import ./verdict { StarRow }
 
 pub view Masthead() {
+  var shows_handbook = false
+
   <header>
     <h1>"Pipes on the Headland"</h1>
     <NightPicker/>
@@ -20,8 +23,12 @@ pub view Masthead() {
         <Icon name={icons.link}/>
       </Tool>
       <Mute/>
+      <Tool label="How to play" on.click={@shows_handbook = true}>
+        <Icon name={icons.book_open}/>
+      </Tool>
     </div>
   </header>
+  if @shows_handbook { <Handbook on.close={@shows_handbook = false}/> }
 }
 
 // The list has every charted night, and always one that hasn't been tried yet.
