@@ -10,7 +10,7 @@ test "three tuned towers play the first night for three stars" {
   build_three_blind_mice(tab)
   play_storm(tab)
   expect tab.texts(css(".tally li")) == ["6 of 6 played"]
-  expect tab.texts(css(".verdict .star-row")) == ["★★★"]
+  expect tab.texts(css(".verdict .star-row")) == ["★★★"] and tab.count(css(".aurora")) == 1
   expect tab.texts(css(".names .played")) == ["E4", "D4", "C4", "E4", "D4", "C4"]
 }
 
@@ -20,7 +20,7 @@ test "the score marks missing notes and howls, and the page turns to the first f
   raise_for(tab, 2, "11", 3, 2)
   play_storm(tab)
   expect tab.texts(css(".tally li")) == ["2 of 6 played", "4 missing", "2 howls"]
-  expect tab.texts(css(".verdict .star-row")) == ["☆☆☆"]
+  expect tab.texts(css(".verdict .star-row")) == ["☆☆☆"] and tab.count(css(".aurora")) == 0
   expect tab.texts(css(".names .missing")) == ["D4", "C4", "D4", "C4"]
   expect tab.texts(css(".names .howl")) == ["D♯4", "D♯4"]
   expect tab.count(css(".mark.missing")) == 4 and tab.count(css(".mark.played")) == 2

@@ -23,10 +23,12 @@
 @media (prefers-reduced-motion: no-preference) {
   .clouds { animation: drift 40s ease-in-out infinite alternate }
   .swell { animation: swell 6s ease-in-out infinite }
+  .aurora rect { opacity: 0; animation: shimmer 2.4s ease-out infinite alternate }
   .beam { animation: sweep 4s ease-in-out infinite alternate }
 }
 
 @keyframes drift { to { translate: 90px 0 } }
+@keyframes shimmer { from { opacity: 0.25 } to { opacity: 0.85 } }
 @keyframes sweep { to { scale: 0.1 1.6 } }
 @keyframes swell {
   from { opacity: 0; translate: -8px 2px }

@@ -20,9 +20,10 @@ fn wave(spot: Spot) -> Text {
   "M{spot.text()}q{size} 0 {size * 1.5} {-size / 4.0}q{size / 2.0} {size / 4.0} {size * 1.5} {size / 4.0}"
 }
 
-pub view Scenery(ground: Land) {
+pub view Scenery(ground: Land, has_aurora: Bool) {
   <svg class="scenery" viewBox="0 0 {width} {height}" aria-hidden="true">
     <Sky/>
+    if has_aurora { <Aurora/> }
     <Sea/>
     <Lighthouse/>
     <Cliff ground={ground}/>
@@ -50,6 +51,29 @@ view Sky() {
     <Cloud x={690} y={104} scale={1.4}/>
     <Cloud x={-90} y={112} scale={1.0}/>
     <Cloud x={370} y={120} scale={0.7}/>
+  </g>
+}
+
+// The reward for a flawless night is a curtain of light, hung along two crossing waves.
+view Aurora() {
+  <linearGradient id="aurora" x2="0" y2="1">
+    <stop offset="0" stop-color="#b36bff" stop-opacity="0"/>
+    <stop offset="0.45" stop-color="#6f9bff" stop-opacity="0.3"/>
+    <stop offset="0.88" stop-color="#5dffbb" stop-opacity="0.7"/>
+    <stop offset="1" stop-color="#5dffbb" stop-opacity="0"/>
+  </linearGradient>
+  <g class="aurora" fill="url(#aurora)">
+    for ray in 0..120 {
+      x = 8.0 * F64(ray)
+      y = 22.0 * (x / 110.0).sin() + 9.0 * (x / 37.0).sin() - 20.0
+      <rect
+        x={x}
+        y={y}
+        width="11"
+        height="120"
+        style.animation-delay="{ray * 20 + ray * 370 % 500}ms"
+      />
+    }
   </g>
 }
 

@@ -2,7 +2,7 @@
 .layers { position: relative }
 .field { position: absolute; inset: 0; width: 100%; will-change: transform; touch-action: none }
 
-.turf { cursor: pointer; outline: none }
+.turf { cursor: pointer; outline: none; transition: opacity 0.8s }
 .turf rect { fill: #d7ffe90d; stroke: #d7ffe924; stroke-width: 1.5; transition: fill 0.2s }
 .turf text { fill: #d7f0e4; opacity: 0.6; font-size: 13px; text-anchor: middle }
 .drift { fill: #d7f0e4; opacity: 0.3 }
@@ -15,6 +15,11 @@
 .catchment { fill: #ffe6ae; pointer-events: none }
 .crag { pointer-events: none }
 .tower { cursor: grab }
+
+/* In a storm the land darkens and the builder's marks fade, which leaves the pipes to shine. */
+.field { transition: background-color 0.8s }
+.stormy .field { background-color: #04081a73 }
+.stormy .turf { opacity: 0.4 }
 
 /* A phone leaves out the mainland, so that the plots are large enough for a finger. */
 @media (width < 600px) {

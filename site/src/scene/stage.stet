@@ -4,6 +4,7 @@ import ../rules/land { Plot }
 import ../rules/reading { Reading }
 import ../rules/wind
 import ../state/dragging
+import ../state/storm
 import ../state/workshop
 import ./projection { flat, height, width }
 import ./scenery { Scenery }
@@ -15,9 +16,9 @@ fn placed(plot: Plot) -> Text { "translate({projection.center(plot).text()})" }
 pub view Stage() {
   live ground = workshop.night.land
 
-  <div class="stage">
+  <div class="stage" class.stormy={storm.is_blowing}>
     <div class="layers">
-      <Scenery ground={@ground}/>
+      <Scenery ground={@ground} has_aurora={storm.is_flawless}/>
       <svg
         class="field"
         viewBox="0 0 {width} {height}"

@@ -29,6 +29,11 @@ pub live chiming: Int? = if chime_tune.running { @chime_time } else { none }
 // A score stays on the sheet while the builder mends the faults that it shows.
 pub live is_outdated = @latest is some(performance) and performance.headland != workshop.headland
 
+pub live is_flawless = @latest is some(performance)
+  and performance.is_over
+  and performance.stars >= 2
+  and not @is_outdated
+
 pub fn marks_at(time: Int) -> List<Mark> {
   if @latest is some(performance) and time < performance.heard {
     performance.score.marks_at(time)
