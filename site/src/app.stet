@@ -19,8 +19,8 @@ view Page() {
     <Masthead/>
     <main>
       <Stage/>
-      <Bench/>
       <Sheet/>
+      <Bench/>
       <Report/>
     </main>
     <dialog.ConfirmDialog/>

@@ -1,5 +1,5 @@
 import test_tabs { css, open_tab }
-import ./helpers { Ear, raise, towers }
+import ./helpers { Ear, go_to, raise, towers }
 import ./sound/speaker { Speaker }
 
 with test_tabs, Speaker = Ear {}
@@ -16,4 +16,27 @@ test "the handbook gives each kind's winds, and keys do nothing behind it" {
   tab.press("x")
   tab.press("escape")
   expect tab.count(css(".handbook")) == 0 and towers(tab) == ["G4"]
+}
+
+test "a laptop shows the headland, the bench and the whole score at once" {
+  tab = open_tab("/")
+  go_to(tab, each("Frère Jacques", "Drunken Sailor"))
+  raise(tab, 4, 4)
+  sheet = tab.bounding_box(css(".sheet"))
+  expect sheet.y + sheet.height <= 800.0 and not tab.overflows_horizontally(css("#bars"))
+}
+
+test "on a phone nothing spills over, and the score scrolls to the chosen gust" {
+  tab = open_tab("/")
+  tab.resize(360, 740)
+  go_to(tab, "Drunken Sailor")
+  tab.tap("Turf, column 6, row 1")
+  tab.press("left")
+  last = tab.bounding_box(css("#gust-20"))
+  expect last.x + last.width <= 360.0 and not tab.overflows_horizontally(css("html"))
+}
+
+test "random clicks and keys break nothing" {
+  set_time_limit(120s)
+  open_tab("/").run_random_steps(80)
 }

@@ -72,7 +72,11 @@ hgroup { display: grid; gap: 0 }
 .gauge b { display: block; font-size: 0.93rem }
 .gauge .reached { background: #35486f; color: white }
 
-/* Under the picture, the controls come first, so that they're close to the tower. */
+/* In one column the controls come before the advice, to be nearer to the tower. */
 @media (width < 960px) {
   .advice { order: 1; padding-block: 10px 6px; border-top: 1px solid var(--edge); border-bottom: 0 }
+}
+
+@media (width >= 960px) {
+  aside { grid-area: 1 / 2 }
 }

@@ -14,7 +14,7 @@ header { display: flex; flex-wrap: wrap; align-items: center; gap: 6px 12px; mar
 .storm { min-width: 11rem; border-color: transparent; background: #1b2a4d; color: #ffe3a6; font-weight: 600 }
 .storm:hover { background: #2b4074 }
 
-.bars { display: grid; grid-template-columns: repeat(auto-fit, minmax(46px, 1fr)); row-gap: 8px }
+.bars { display: grid; grid-auto-flow: column; grid-auto-columns: minmax(46px, 1fr); overflow-x: auto; padding: 2px }
 .bar, .margin { display: flex; flex-direction: column; align-items: stretch; justify-content: start; gap: 0; padding: 0; text-align: center }
 .margin { font: italic 0.85rem / 1.5 var(--font-heading) }
 .bar { border-radius: 6px; cursor: pointer }

@@ -7,10 +7,20 @@ import ../state/workshop
 import ./staff { Clef, Staff }
 import ./verdict { Verdict }
 
+// This is the least width that sheet.css gives a gust, in pixels.
+const narrowest_bar = 46
+
 pub view Sheet() {
+  // On a phone the sheet scrolls sideways, and keeps up with the storm.
+  task follow_gust {
+    restart on workshop.time
+
+    Window.scroll("bars", narrowest_bar * (workshop.time - 2), 0)
+  }
+
   <section class="sheet light" aria-label="Forecast and score">
     <Transport/>
-    <div class="bars" class.outdated={storm.is_outdated}>
+    <div id="bars" class="bars" class.outdated={storm.is_outdated}>
       <div class="margin" aria-hidden="true">
         <span class="wind">"Knots"</span>
         <Clef/>
