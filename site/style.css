@@ -16,6 +16,8 @@
 
 /* The width follows the window's height, so that the headland and the score fit on one screen. */
 .game {
+  --popover: #182440;
+  --accent: var(--edge);
   max-width: clamp(1040px, (100dvh - 310px) * 16 / 9 + 384px, 1800px);
   margin-inline: auto;
   padding: 0 16px 12px;

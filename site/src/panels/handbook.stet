@@ -36,8 +36,8 @@ view Rules() {
     </ul>
     <h3>"Shelter"</h3>
     <p>
-      "Every tower throws a wake straight downwind. It's one plot long, two for a pipe of 6 m, and "
-      "three from 9 m. A crag's is two. Each wake over a plot halves the wind there, rounding down."
+      "Every tower throws a wake straight downwind. It's one plot long, two from a length of 6 m, "
+      "and three from 9 m. A crag's is two. Each wake over a plot halves its wind, rounding down."
     </p>
     <h3>"Mouths"</h3>
     <p>

@@ -18,6 +18,7 @@ header { display: flex; flex-wrap: wrap; align-items: center; gap: 6px 12px; mar
 .bar, .margin { display: flex; flex-direction: column; align-items: stretch; justify-content: start; gap: 0; padding: 0; text-align: center }
 .margin { font: italic 0.85rem / 1.5 var(--font-heading) }
 .bar { border-radius: 6px; cursor: pointer }
+.bar:focus-visible { outline: 2px dotted var(--ink); outline-offset: -3px }
 .bar:hover { background: #fff7 }
 .bar[aria-pressed="true"] { background: #fffc; box-shadow: 0 0 0 1.5px #b07d1c }
 .bar.chiming { background: #ffd78299 }

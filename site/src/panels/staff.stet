@@ -1,6 +1,6 @@
 // Music notation. Each gust has its own short piece of a treble staff.
 import ../rules/pitch { Pitch }
-import ../rules/score { Beat, Eighths, Mark }
+import ../rules/score { Beat, Mark }
 
 // A step is a line or a space, counted up from the bottom line, which is E4.
 const steps_above_c = [0, 0, 1, 1, 2, 3, 3, 4, 4, 5, 5, 6]
@@ -42,20 +42,20 @@ pub view Staff(beat: Beat, marks: [Mark]) {
     <Lines/>
     if beat.wanted.is_empty() { <path class="rest" d="M-2 35l6 8l-5 6l5 8q-9-2-4 7"/> }
     for note in beat.wanted if marks.is_empty() {
-      <Placed note={note}><Head note={note} eighths={beat.eighths}/></Placed>
+      <Placed note={note}><Head note={note} beat={beat}/></Placed>
     }
-    for i, mark in marks key i { <Marked mark={mark} eighths={beat.eighths}/> }
+    for i, mark in marks key i { <Marked mark={mark} beat={beat}/> }
   </svg>
 }
 
-view Marked(mark: Mark, eighths: Eighths) {
+view Marked(mark: Mark, beat: Beat) {
   <g class="mark {mark.outcome.name}">
     <Placed note={mark.note.pitch}>
       if mark.outcome == :howl {
         <path class="cross" d="M-4.5-4.5l9 9m0-9l-9 9"/>
       } else {
         <circle class="halo" r="11"/>
-        <Head note={mark.note.pitch} eighths={eighths}/>
+        <Head note={mark.note.pitch} beat={beat}/>
       }
     </Placed>
   </g>
@@ -69,17 +69,20 @@ view Placed(note: Pitch, children: view()) {
   </g>
 }
 
-view Head(note: Pitch, eighths: Eighths) {
+view Head(note: Pitch, beat: Beat) {
+  // A chord has just one flag, on its top note.
+  has_flag = beat.eighths == 1 and beat.wanted.max() == note
+
   // From the middle line up, a stem hangs down on the left.
   stem = if step_of(note) < top_line / 2 { "translate(5 0)" } else { "translate(-5 0) scale(1 -1)" }
 
-  <ellipse class="head" class.open={eighths >= 4} rx="5.2" ry="3.5" transform="rotate(-22)"/>
-  if eighths < 8 {
+  <ellipse class="head" class.open={beat.eighths >= 4} rx="5.2" ry="3.5" transform="rotate(-22)"/>
+  if beat.eighths < 8 {
     <path
       class="stem"
-      d={if eighths == 1 { "M0-1v-28c1 8 11 9 7 20" } else { "M0-1v-28" }}
+      d={if has_flag { "M0-1v-28c1 8 11 9 7 20" } else { "M0-1v-28" }}
       transform={stem}
     />
   }
-  if eighths % 3 == 0 { <circle class="dot" cx="10" cy="-3" r="1.7"/> }
+  if beat.eighths % 3 == 0 { <circle class="dot" cx="10" cy="-3" r="1.7"/> }
 }

@@ -2,6 +2,7 @@
 
 .stars { stroke: #dfe8ff; stroke-width: 1.6; stroke-linecap: round; opacity: 0.55 }
 .moon { fill: #f1f0e2 }
+.aurora { shape-rendering: crispEdges }
 .clouds { fill: #36456f; fill-opacity: 0.7 }
 .swell { fill: none; stroke: #9dbde0; stroke-width: 1.2; stroke-linecap: round; opacity: 0.2 }
 
@@ -23,11 +24,13 @@
 @media (prefers-reduced-motion: no-preference) {
   .clouds { animation: drift 40s ease-in-out infinite alternate }
   .swell { animation: swell 6s ease-in-out infinite }
-  .aurora rect { opacity: 0; animation: shimmer 2.4s ease-out infinite alternate }
+  .aurora { animation: kindle 2s }
+  .aurora rect { animation: shimmer 2.4s ease-in-out infinite alternate }
   .beam { animation: sweep 4s ease-in-out infinite alternate }
 }
 
 @keyframes drift { to { translate: 90px 0 } }
+@keyframes kindle { from { opacity: 0 } }
 @keyframes shimmer { from { opacity: 0.25 } to { opacity: 0.85 } }
 @keyframes sweep { to { scale: 0.1 1.6 } }
 @keyframes swell {

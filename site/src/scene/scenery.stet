@@ -69,9 +69,9 @@ view Aurora() {
       <rect
         x={x}
         y={y}
-        width="11"
+        width="8"
         height="120"
-        style.animation-delay="{ray * 20 + ray * 370 % 500}ms"
+        style.animation-delay="{-170 * ray - ray * 370 % 900}ms"
       />
     }
   </g>
