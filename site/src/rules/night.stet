@@ -41,6 +41,8 @@ pub type Stars = Int where 0 <= it <= 3
 
 // The first star is for every note, the second for no howls, and the third for thrift.
 pub fn Night.stars(self, headland: Headland) -> Stars {
+  claim (result >= 2) == Score(headland, @beats).marks().all(mark => mark.outcome == :played)
+
   score = Score(headland, @beats)
   if score.count(:missing) > 0 { return 0 }
   if score.count(:howl) > 0 { return 1 }

@@ -17,6 +17,11 @@ pub data Reading {
 
 // If two towers play a note that's wanted once, the newer one is the howl.
 pub fn readings(headland: Headland, beat: Beat) -> List<Reading> {
+  claim result.size == headland.towers.size
+  claim every i, tower in headland.towers {
+    result[i].tower == tower and result[i].note == wind.note(headland, tower, beat.gust)
+  }
+
   var unplayed = copy beat.wanted
   var all = List<Reading>()
   for tower in headland.towers {

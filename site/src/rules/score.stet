@@ -19,6 +19,13 @@ pub type Score { targets: List<Note>, sounded: List<Note>, pairs: List<Pair> }
   claim matching.is_complete(@pairs, @targets, @sounded)
 
 pub fn Score.new(headland: Headland, beats: [Beat]) -> Score {
+  // The score has no sound that a tower didn't make.
+  claim every note in result.sounded {
+    note.time < beats.size and any tower in headland.towers {
+      wind.note(headland, tower, beats[note.time].gust) == note.pitch
+    }
+  }
+
   var targets = List<Note>(), sounded = List<Note>()
   for time, beat in beats {
     for pitch in beat.wanted { targets.push(Note { time, pitch }) }

@@ -36,7 +36,7 @@ pub fn title(seed: Size) -> Text {
 
 pub fn compose(seed: Size) -> Night {
   var rng = random.new(seed)
-  best = List.filled_by(drafts, _ => Draft(edit rng)).max_by(draft => draft.interest())
+  best = copy List.filled_by(drafts, _ => Draft(edit rng)).max_by(draft => draft.interest())
   draft = best else panic("there are no drafts")
   Night {
     title: title(seed),

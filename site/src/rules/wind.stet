@@ -34,15 +34,12 @@ pub fn shelter(headland: Headland, plot: Plot, from: Point) -> Int {
     + headland.land.crags.count(crag => is_in_wake(plot, crag, crag_wake, from))
 }
 
-fn halved(knots: Knots, times: Int) -> Knots {
-  claim if times <= 0 { result == knots } else { result <= knots / 2 }
+// Seven halvings leave nothing of even the strongest gust.
+const deepest_shelter = 7
 
-  if times <= 0 { knots } else { halved(knots / 2, times - 1) }
-}
-
-// Each wake halves the wind.
+// Each wake halves the wind, rounding down.
 pub fn after_shelter(headland: Headland, plot: Plot, gust: Gust) -> Knots {
-  halved(gust.knots, shelter(headland, plot, gust.from))
+  gust.knots >> min(shelter(headland, plot, gust.from), deepest_shelter)
 }
 
 // How a mouth meets the wind.
@@ -62,6 +59,11 @@ pub fn at_mouth(headland: Headland, tower: Tower, gust: Gust) -> Knots {
     result <= gust.knots / 2
   } else if tower.mouth == gust.from {
     result == gust.knots
+  }
+
+  // A tower just upwind always gives shelter, however short it is.
+  claim every other in headland.towers {
+    if tower.plot.neighbor(gust.from) == other.plot { result <= gust.knots / 2 }
   }
 
   knots = after_shelter(headland, tower.plot, gust)
