@@ -40,3 +40,10 @@ test "random clicks and keys break nothing" {
   set_time_limit(120s)
   open_tab("/").run_random_steps(80)
 }
+
+test "a phone on its side has room beside the picture to scroll by" {
+  tab = open_tab("/")
+  tab.resize(844, 390)
+  stage = tab.bounding_box(css(".stage"))
+  expect stage.x > 100.0 and stage.y + stage.height <= 390.0
+}

@@ -94,3 +94,11 @@ test "the arrows go round the gusts, unless the length slider has the focus" {
   tab.press_in("Length", "right")
   expect tab.is_visible("Gust 7 wants C4") and towers(tab) == ["F♯4"]
 }
+
+test "typing to find a night in the list doesn't work on the selected tower" {
+  tab = open_tab("/")
+  raise(tab, 3, 3)
+  tab.click(css("#nights"))
+  for key in ["d", "r", "x"] { tab.press(key) }
+  expect tab.is_visible(unmoved)
+}

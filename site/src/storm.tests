@@ -70,3 +70,16 @@ test "picking a gust stops the storm there" {
   wait(10s)
   expect tab.is_visible("Gust 5 wants E4") and tab.is_visible("Let the storm in")
 }
+
+test "a spare tower costs one star, and a howl from it costs another" {
+  tab = open_tab("/")
+  build_three_blind_mice(tab)
+  raise(tab, 6, 4)
+  play_storm(tab)
+  expect tab.texts(css(".verdict .star-row")) == ["★☆☆"] and tab.count(css(".aurora")) == 0
+  expect tab.texts(css(".tally li")) == ["6 of 6 played", "2 howls"]
+  tab.click("Face east")
+  play_storm(tab)
+  expect tab.texts(css(".verdict .star-row")) == ["★★☆"] and tab.count(css(".aurora")) == 1
+  expect tab.is_visible("Flawless! The keeper does it with 3 towers, though.")
+}

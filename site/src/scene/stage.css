@@ -26,3 +26,8 @@
   .layers { width: 130%; margin-left: -12% }
   .turf text { font-size: 20px }
 }
+
+/* A finger on the picture doesn't scroll, so the picture mustn't fill a phone that's on its side. */
+@media (width < 960px) and (height < 600px) {
+  .stage { width: min(100%, 140dvh); margin-inline: auto }
+}
