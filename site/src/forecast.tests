@@ -45,3 +45,31 @@ test "the report traces a gust to every mouth" {
     "F4 flute 10 kn W, turned away 0 kn 10 kn Silent",
   ]
 }
+
+test "the arrows on the sheet and the turf point the way that the wind blows" {
+  tab = open_tab("/")
+  expect tab.attribute(css("#gust-1 .arrow"), "style") == "rotate: 225deg;"
+  expect tab.count(css(".drift[transform='rotate(225)']")) == 18
+}
+
+test "notes are written with their lengths, and a chord has one flag" {
+  tab = open_tab("/")
+  go_to(tab, "Going Home")
+
+  // These are a dotted quarter, an eighth, two halves, two eighths and two whole notes.
+  shapes: List<Text> = [1, 2, 3, 8, 11].map(gust => {
+    parts = [".head", ".open", ".stem", ".stem[d*='c']", ".dot"]
+    parts.map(part => "{tab.count(css("#gust-{gust} {part}"))}").join(" ")
+  })
+
+  expect shapes == ["1 0 1 0 1", "1 0 1 1 0", "2 2 2 0 0", "2 0 2 1 0", "2 2 0 0 0"]
+}
+
+test "crags are drawn where they stand, and shelter the plots behind them" {
+  tab = open_tab("/")
+  go_to(tab, "Drunken Sailor")
+  tab.click(css("#gust-11"))
+  expect tab.count(css(".crag")) == 2
+  expect tab.count(css(".crag[transform='translate(656.0 222.0)']")) == 1
+  expect tab.texts("Turf, column 6, row 1") == ["17"] and tab.count(css(".turf.sheltered")) == 3
+}

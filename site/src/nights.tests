@@ -55,6 +55,10 @@ test "a horn keeps the flute's note, and jumps a fifth in the strong gusts" {
   expect tab.texts(css(".sound")) == ["G4↑"] and tab.texts(css(".length")) == ["8.0 m"]
   play_storm(tab)
   expect tab.texts(css(".names .played")) == ["C4", "C4", "G4", "G4", "G4"]
+
+  // The next tower is a horn too.
+  raise(tab, 5, 3)
+  expect tab.texts(css("aside h2")) == ["G4 horn"]
 }
 
 test "two tabs build on the same headland without losing a tower" {

@@ -25,6 +25,7 @@ test "the score marks missing notes and howls, and the page turns to the first f
   expect tab.texts(css(".names .howl")) == ["D♯4", "D♯4"]
   expect tab.count(css(".mark.missing")) == 4 and tab.count(css(".mark.played")) == 2
   expect tab.attribute(css("#gust-6 .mark.howl .placed"), "transform") == "translate(0 70.5)"
+  expect tab.texts(css(".mark text")) == ["♯", "♯"]
   expect tab.name_of(css("#gust-2")) == "Gust 2: west, 13 knots, wants D4, D4 missing, D♯4 howl"
   expect tab.is_visible("Gust 2 wants D4")
 }
