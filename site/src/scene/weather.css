@@ -1,5 +1,5 @@
 .weather { position: absolute; inset: 0; width: 100%; height: 100%; overflow: visible; pointer-events: none; will-change: transform }
-.streaks path { fill: none; stroke: #e4f0ff; stroke-width: 2; stroke-linecap: round; stroke-dasharray: 22 200; opacity: 0.2 }
+.streaks path { fill: none; stroke: #e4f0ff; stroke-width: 2; stroke-linecap: round; opacity: 0.2 }
 
 .vane { position: absolute; top: 12px; right: 14px; display: flex; flex-direction: row-reverse; align-items: center; gap: 10px; pointer-events: none }
 .vane p { display: grid; text-align: right; line-height: 1.3; text-shadow: 0 1px 6px #0a1228 }
@@ -21,7 +21,7 @@
 }
 
 @keyframes blow {
-  from { stroke-dashoffset: 22; opacity: 0 }
+  from { translate: 0 -320px; opacity: 0 }
   50% { opacity: 0.4 }
-  to { stroke-dashoffset: -100; opacity: 0 }
+  to { translate: 0 320px; opacity: 0 }
 }

@@ -12,7 +12,7 @@ const streaks = draw_streaks(60)
 fn draw_streaks(count: Size) -> List<Text> {
   var rng = random.new(3)
   List.filled_by(count, _ => {
-    "M{rng.between(-560, 560)} {rng.between(-760, 160)}q{rng.between(-40, 40)} 150 0 300t0 300"
+    "M{rng.between(-560, 560)} {rng.between(-520, 380)}q{rng.between(-10, 10)} 35 0 70t0 70"
   })
 }
 
@@ -39,7 +39,7 @@ pub view Weather() {
     <g transform="translate({width / 2.0} 310) {flat}">
       <g class="veering streaks" style.rotate="{degrees}deg">
         for i, streak in streaks if i < gust.knots key i {
-          <path d={streak} pathLength="100" style.animation-delay="{-731 * i}ms"/>
+          <path d={streak} style.animation-delay="{-731 * i}ms"/>
         }
       </g>
     </g>
