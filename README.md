@@ -14,7 +14,7 @@ It's written in Stet, whose pages are experimental. It has been tried only in Ch
 
 1. Pick a gust in the forecast, to see its wind and the note that it wants.
 2. Click the turf to raise a tower. Cut its pipe, turn its mouth, and drag it into or out of shelter.
-3. Let the storm in. It marks each note on the score as played or missing, and crosses in the howls.
+3. Let the storm in. It marks each note as played or missing, and each howl with a red cross.
 
 Every note earns one star, no howls a second, and using no more towers than the lighthouse keeper a
 third. Eight nights have well-known tunes, and the page composes the rest of a year's. Your towers
