@@ -90,3 +90,15 @@ test "an uncharted night can be won, and brings another into the list" {
   tab.click(css("#nights"))
   expect tab.texts(css("[role=option] .title"))[8..] == ["The Biscay Reel", "The Viking Lullaby"]
 }
+
+test "a logbook that the first version saved opens on the same night, with its tower and stars" {
+  tower = `{"plot":{"column":1,"row":2},"pipe":{"kind":"reed","cut":14},"mouth":"south"}`
+  tab = open_blank_tab()
+  tab.store(:local, "logbook", `{"plans":[[365,[` + tower + `]]],"stars":[[2,1]]}`)
+  tab.store(:local, "night", "365")
+  tab.visit("/")
+  expect tab.is_visible("D4 reed facing south, column 2, row 3")
+  expect tab.texts(css(".report tbody tr")) == ["D4 reed 16 kn S, head-on 16 kn 8 kn Plays D4"]
+  tab.click(css("#nights"))
+  expect tab.texts(css(".star-row"))[..3] == ["☆☆☆", "★☆☆", "☆☆☆"]
+}

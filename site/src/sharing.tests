@@ -1,5 +1,5 @@
 import test_tabs { css, open_tab }
-import ./helpers { Ear, go_to, raise, raise_for, towers }
+import ./helpers { Ear, go_to, play_storm, raise, raise_for, towers }
 import ./sound/speaker { Speaker }
 
 with test_tabs, Speaker = Ear {}
@@ -36,4 +36,14 @@ test "a damaged link changes nothing" {
   raise(tab, 3, 3)
   tab.visit(each("/?night=1&towers=bca", "/?night=366&towers=bcakg", "/?night=x"))
   expect towers(tab) == ["G4"] and tab.has_text(css(".toast"), "That link is damaged")
+}
+
+// The page composes its nights in JavaScript, which the calendar's own tests don't run.
+test "a link that was sent for the year's last night still opens it, and wins it" {
+  tab = open_tab("/?night=365&towers=bccoefcakfddchgccarhcabaa")
+  expect tab.texts(css(".bar .wind")).join(", ")
+    == "S 16, SW 14, SE 20, S 18, W 20, W 30, NW 32, W 30, NW 32, W 34, NW 32, W 42, NE 44, NE 42"
+  play_storm(tab)
+  expect tab.texts(css(".names .played")).join(" ") == "D4 E4 D4 D4 A4 D5 A4 D5 A4 D5 A4 D5 C5 C5"
+  expect tab.texts(css(".verdict .star-row")) == ["★★★"]
 }

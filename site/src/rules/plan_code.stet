@@ -38,3 +38,11 @@ test "a plan reads back as it was written" (plan: List<Tower>) { expect parse(wr
 test "a code that's cut short or out of range is refused" {
   expect parse(each("bcak", "bcakfb", "zcakf", "bczkf", "bcazf", "bcakz", "BCAKF", "bcaé")) is none
 }
+
+// Links that people have already sent rely on the order of both tables.
+test "each kind and each mouth keeps its letter" {
+  plan = parse("aaaaaaabtbaacacaaaadaaaaeaaaafaaaagfdaah") else []
+  expect plan.map(tower => tower.mouth.label).join(" ") == "N NE E SE S SW W NW"
+  expect plan[..3].map(tower => tower.pipe.title()) == ["D5 flute", "F3 horn", "E5 reed"]
+  expect plan[7].plot == Plot { column: 5, row: 3 }
+}
