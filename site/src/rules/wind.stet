@@ -11,6 +11,8 @@ pub data Gust { from: Point, knots: Knots }
 pub const crag_wake = 2
 
 pub fn wake_of(pipe: Pipe) -> Int {
+  claim result == reach_of(pipe)
+
   match pipe.decimeters() {
     0..=59 => 1
     60..=89 => 2
@@ -28,8 +30,39 @@ fn is_in_wake(plot: Plot, obstacle: Plot, wake: Int, from: Point) -> Bool {
   1 <= distance <= wake and dx == distance * from.dx and dy == distance * from.dy
 }
 
+// The handbook's rule of shelter. It has its own directions and lengths, so that a slip in the
+// compass or in the code above can't change it too.
+pub spec fn wakes_over(headland: Headland, plot: Plot, from: Point) -> Int {
+  headland.towers.count(tower => is_upwind(tower.plot, plot, from, reach_of(tower.pipe)))
+    + headland.land.crags.count(crag => is_upwind(crag, plot, from, 2))
+}
+
+spec fn reach_of(pipe: Pipe) -> Int {
+  1 + Int(pipe.decimeters() >= 60) + Int(pipe.decimeters() >= 90)
+}
+
+spec fn is_upwind(obstacle: Plot, plot: Plot, from: Point, reach: Int) -> Bool {
+  (east, south) = (obstacle.column - plot.column, obstacle.row - plot.row)
+  match from {
+    :north => east == 0 and 1 <= -south <= reach
+    :north_east => east == -south and 1 <= east <= reach
+    :east => south == 0 and 1 <= east <= reach
+    :south_east => east == south and 1 <= east <= reach
+    :south => east == 0 and 1 <= south <= reach
+    :south_west => east == -south and 1 <= south <= reach
+    :west => south == 0 and 1 <= -east <= reach
+    :north_west => east == south and 1 <= -east <= reach
+  }
+}
+
+pub spec fn halved(knots: Int, times: Int) -> Int {
+  if times <= 0 { knots } else { halved(knots, times - 1) / 2 }
+}
+
 // The number of wakes that lie over a plot.
 pub fn shelter(headland: Headland, plot: Plot, from: Point) -> Int {
+  claim result == wakes_over(headland, plot, from)
+
   headland.towers.count(tower => is_in_wake(plot, tower.plot, wake_of(tower.pipe), from))
     + headland.land.crags.count(crag => is_in_wake(plot, crag, crag_wake, from))
 }
@@ -37,8 +70,21 @@ pub fn shelter(headland: Headland, plot: Plot, from: Point) -> Int {
 // Seven halvings leave nothing of even the strongest gust.
 const deepest_shelter = 7
 
+proof fn shifting_halves(knots: Knots, times: Int) {
+  require times >= 0
+  claim halved(knots, times) == knots >> min(times, deepest_shelter) by { cases min(times, 8) }
+
+  if times > 0 { shifting_halves(knots, times - 1) }
+}
+
 // Each wake halves the wind, rounding down.
 pub fn after_shelter(headland: Headland, plot: Plot, gust: Gust) -> Knots {
+  claim result == halved(gust.knots, wakes_over(headland, plot, gust.from))
+
+  // Whatever is built, a plot on the windward edge has the whole gust.
+  claim if plot.neighbor(gust.from) is none { result == gust.knots }
+
+  proof shifting_halves(gust.knots, wakes_over(headland, plot, gust.from))
   gust.knots >> min(shelter(headland, plot, gust.from), deepest_shelter)
 }
 
@@ -46,6 +92,9 @@ pub fn after_shelter(headland: Headland, plot: Plot, gust: Gust) -> Knots {
 pub type Aim = head_on | glancing | turned_away
 
 pub fn aim(mouth: Point, from: Point) -> Aim {
+  claim (result == :head_on) == (mouth == from)
+  claim (result == :glancing) == ((mouth.degrees() - from.degrees()).abs() is 45 | 315)
+
   match mouth.steps_to(from).abs() {
     0 => :head_on
     1 => :glancing
@@ -54,6 +103,13 @@ pub fn aim(mouth: Point, from: Point) -> Aim {
 }
 
 pub fn at_mouth(headland: Headland, tower: Tower, gust: Gust) -> Knots {
+  spec on_plot = halved(gust.knots, wakes_over(headland, tower.plot, gust.from))
+  claim result == match (tower.mouth.degrees() - gust.from.degrees()).abs() {
+    0 => on_plot
+    45 | 315 => on_plot / 2
+    else => 0
+  }
+
   claim result <= after_shelter(headland, tower.plot, gust) <= gust.knots
   claim if shelter(headland, tower.plot, gust.from) > 0 {
     result <= gust.knots / 2
