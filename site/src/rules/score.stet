@@ -14,7 +14,25 @@ pub data Beat { gust: Gust, eighths: Eighths, wanted: List<Pitch> }
 pub type Outcome = played | missing | howl
 pub data Mark { note: Note, outcome: Outcome }
 
+// How many towers sound this pitch in this gust.
+pub spec fn towers_sounding(headland: Headland, gust: Gust, pitch: Pitch) -> Int {
+  headland.towers.count(tower => wind.note(headland, tower, gust) == pitch)
+}
+
+pub spec fn times_wanted(beats: [Beat], note: Note) -> Int {
+  if note.time < beats.size { beats[note.time].wanted.count_of(note.pitch) } else { 0 }
+}
+
+pub spec fn times_sounded(headland: Headland, beats: [Beat], note: Note) -> Int {
+  if note.time < beats.size {
+    towers_sounding(headland, beats[note.time].gust, note.pitch)
+  } else {
+    0
+  }
+}
+
 pub type Score { targets: List<Note>, sounded: List<Note>, pairs: List<Pair> }
+  claim matching.is_in_order(@targets) and matching.is_in_order(@sounded)
   claim matching.is_matching(@pairs, @targets, @sounded)
   claim matching.is_complete(@pairs, @targets, @sounded)
 
@@ -26,18 +44,63 @@ pub fn Score.new(headland: Headland, beats: [Beat]) -> Score {
     }
   }
 
-  var targets = List<Note>(), sounded = List<Note>()
-  for time, beat in beats {
-    for pitch in beat.wanted { targets.push(Note { time, pitch }) }
-    for tower in headland.towers {
-      if wind.note(headland, tower, beat.gust) is some(pitch) { sounded.push(Note { time, pitch }) }
-    }
+  // It has each note of the tune and each tower's sound, once.
+  claim every note: Note { result.targets.count_of(note) == times_wanted(beats, note) }
+  claim every note: Note {
+    result.sounded.count_of(note) == times_sounded(headland, beats, note)
   }
 
+  var targets = notes_wanted(beats), sounded = notes_sounded(headland, beats)
   targets.sort_by(note => (note.time, note.pitch))
   sounded.sort_by(note => (note.time, note.pitch))
   pairs = matching.pair_up(targets, sounded)
   Score { targets, sounded, pairs }
+}
+
+fn notes_wanted(beats: [Beat]) -> List<Note> {
+  claim every note: Note { result.count_of(note) == times_wanted(beats, note) }
+
+  var notes = List<Note>()
+  for time, beat in beats {
+    invariant every note: Note { notes.count_of(note) == times_wanted(beats[..time], note) }
+
+    spec earlier = notes
+    for at, pitch in beat.wanted {
+      invariant every note: Note {
+        now = beat.wanted[..at].count_of(note.pitch)
+        notes.count_of(note) == if note.time == time { now } else { earlier.count_of(note) }
+      }
+
+      notes.push(Note { time, pitch })
+    }
+  }
+
+  notes
+}
+
+fn notes_sounded(headland: Headland, beats: [Beat]) -> List<Note> {
+  claim every note: Note {
+    result.count_of(note) == times_sounded(headland, beats, note)
+  }
+
+  var notes = List<Note>()
+  for time, beat in beats {
+    invariant every note: Note {
+      notes.count_of(note) == times_sounded(headland, beats[..time], note)
+    }
+
+    spec earlier = notes
+    for at, tower in headland.towers {
+      invariant every note: Note {
+        now = headland.towers[..at].count(one => wind.note(headland, one, beat.gust) == note.pitch)
+        notes.count_of(note) == if note.time == time { now } else { earlier.count_of(note) }
+      }
+
+      if wind.note(headland, tower, beat.gust) is some(pitch) { notes.push(Note { time, pitch }) }
+    }
+  }
+
+  notes
 }
 
 // A mark for each note of the tune, and then one for each howl.
