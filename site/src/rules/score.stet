@@ -1,5 +1,6 @@
 // Plays a forecast through a headland, and marks the result against the tune.
 import ./headland { Headland }
+import ./leftovers { left_over }
 import ./matching { Note, Pair }
 import ./pitch { Pitch }
 import ./wind { Gust }
@@ -103,30 +104,91 @@ fn notes_sounded(headland: Headland, beats: [Beat]) -> List<Note> {
   notes
 }
 
+pub spec fn Score.times_wanted(self, note: Note) -> Int { @targets.count_of(note) }
+
+pub spec fn Score.times_sounded(self, note: Note) -> Int { @sounded.count_of(note) }
+
+// How many marks of each kind a note is due, if it's wanted and sounded so many times.
+pub spec fn marks_due(outcome: Outcome, wanted: Int, sounded: Int) -> Int {
+  match outcome {
+    :played => min(wanted, sounded)
+    :missing => max(wanted - sounded, 0)
+    :howl => max(sounded - wanted, 0)
+  }
+}
+
 // A mark for each note of the tune, and then one for each howl.
 pub fn Score.marks(self) -> List<Mark> {
+  claim every mark: Mark {
+    result.count_of(mark)
+      == marks_due(mark.outcome, @times_wanted(mark.note), @times_sounded(mark.note))
+  }
+
+  // Whatever is built, the whole tune stays on the sheet, in its order.
+  claim result.filter(mark => mark.outcome != :howl).map(mark => mark.note) == @targets
+
+  spec targets_used = @pairs.map(pair => pair.target)
+  spec sounds_used = @pairs.map(pair => pair.sounded)
   var marks = List<Mark>()
   for i, note in @targets {
+    invariant every mark: Mark {
+      marks.count_of(mark) == match mark.outcome {
+        :played =>
+          @targets[..i].count_of(mark.note) - left_over(@targets[..i], targets_used, mark.note)
+        :missing => left_over(@targets[..i], targets_used, mark.note)
+        :howl => 0
+      }
+    }
+
+    invariant marks.filter(mark => mark.outcome != :howl).map(mark => mark.note) == @targets[..i]
+
+    prove targets_used.has(i) == @pairs.any(pair => pair.target == i)
     is_played = @pairs.any(pair => pair.target == i)
     marks.push(Mark { note, outcome: if is_played { :played } else { :missing } })
   }
 
+  spec of_tune = marks
   for i, note in @sounded {
+    invariant every mark: Mark {
+      marks.count_of(mark) == match mark.outcome {
+        :howl => left_over(@sounded[..i], sounds_used, mark.note)
+        else => of_tune.count_of(mark)
+      }
+    }
+
+    invariant marks.filter(mark => mark.outcome != :howl).map(mark => mark.note) == @targets
+
+    prove sounds_used.has(i) == @pairs.any(pair => pair.sounded == i)
     if not @pairs.any(pair => pair.sounded == i) { marks.push(Mark { note, outcome: :howl }) }
   }
 
+  proof leftovers.only_the_surplus_is_left_over(@pairs, @targets, @sounded)
   marks
 }
 
 pub fn Score.marks_at(self, time: Int) -> List<Mark> {
+  claim every mark: Mark {
+    result.count_of(mark) == if mark.note.time == time { @marks().count_of(mark) } else { 0 }
+  }
+
   @marks().filter(mark => mark.note.time == time)
 }
 
 pub fn Score.count(self, outcome: Outcome) -> Int {
+  claim result == @marks().map(mark => mark.outcome).count_of(outcome)
+
   @marks().count(mark => mark.outcome == outcome)
 }
 
 // The time of the first gust that has a missing note or a howl.
 pub fn Score.first_fault(self) -> Size? {
+  claim every mark in @marks() {
+    mark.outcome == :played or (result is some(time) and time <= mark.note.time)
+  }
+
+  claim if result is some(time) {
+    any mark in @marks() { mark.outcome != :played and mark.note.time == time }
+  }
+
   @marks().filter(mark => mark.outcome != :played).map(mark => mark.note.time).min()
 }
