@@ -46,6 +46,7 @@ pub fn Score.new(headland: Headland, beats: [Beat]) -> Score {
   }
 
   // It has each note of the tune and each tower's sound, once.
+  claim result.targets.size == beats.sum(beat => beat.wanted.size)
   claim every note: Note { result.targets.count_of(note) == times_wanted(beats, note) }
   claim every note: Note {
     result.sounded.count_of(note) == times_sounded(headland, beats, note)
@@ -59,6 +60,7 @@ pub fn Score.new(headland: Headland, beats: [Beat]) -> Score {
 }
 
 fn notes_wanted(beats: [Beat]) -> List<Note> {
+  claim result.size == beats.sum(beat => beat.wanted.size)
   claim every note: Note { result.count_of(note) == times_wanted(beats, note) }
 
   var notes = List<Note>()
@@ -126,6 +128,7 @@ pub fn Score.marks(self) -> List<Mark> {
 
   // Whatever is built, the whole tune stays on the sheet, in its order.
   claim result.filter(mark => mark.outcome != :howl).map(mark => mark.note) == @targets
+  claim result.count(mark => mark.outcome != :howl) == @targets.size
 
   spec targets_used = @pairs.map(pair => pair.target)
   spec sounds_used = @pairs.map(pair => pair.sounded)
@@ -176,8 +179,19 @@ pub fn Score.marks_at(self, time: Int) -> List<Mark> {
 
 pub fn Score.count(self, outcome: Outcome) -> Int {
   claim result == @marks().map(mark => mark.outcome).count_of(outcome)
+  claim (result == 0) == every note: Note {
+    marks_due(outcome, @times_wanted(note), @times_sounded(note)) == 0
+  }
 
-  @marks().count(mark => mark.outcome == outcome)
+  marks = @marks()
+  prove every note: Note {
+    marks.has(Mark { note, outcome })
+      == (marks_due(outcome, @times_wanted(note), @times_sounded(note)) > 0)
+  } by {
+    count_of_positive(marks, Mark { note, outcome })
+  }
+
+  marks.count(mark => mark.outcome == outcome)
 }
 
 // The time of the first gust that has a missing note or a howl.
