@@ -1,6 +1,9 @@
-import test_tabs { css, open_tab, wait }
+import test_tabs { BrowserTab, css, open_tab, wait }
 import ./helpers { Ear, build_three_blind_mice, play_storm, raise }
+import ./rules/calendar
+import ./rules/headland { Tower }
 import ./rules/pitch
+import ./rules/plan_code
 import ./sound/cue { Cue }
 import ./sound/speaker { Speaker }
 
@@ -30,6 +33,37 @@ test "the storm plays what the towers sound, howls and all" with Speaker = Ear {
   hushes = Speaker.hush.calls.size
   tab.click("Stop the storm")
   expect Speaker.hush.calls.size == hushes + 1
+}
+
+fn names_in(one: Cue, is_howl: Bool) -> List<Text> {
+  one.tones.filter(tone => tone.is_howl == is_howl).map(tone => tone.pitch).sorted().map(pitch.name)
+}
+
+fn expect_sheet_shows(tab: BrowserTab, cues: [Cue]) {
+  expect cues.size == tab.count(css(".bar"))
+  for time, one in cues {
+    expect tab.texts(css("#gust-{time + 1} .names .played")) == names_in(one, false)
+    expect tab.texts(css("#gust-{time + 1} .names .howl")) == names_in(one, true)
+  }
+}
+
+test "the sheet shows what was heard, even if another tab clears the headland meanwhile"
+    with Speaker = Ear {} {
+  number = each(4, 6, 9)
+
+  // The keeper's last tower becomes a double of the first.
+  var plan = copy calendar.night_for(number).keepers_plan
+  last = plan.size - 1
+  plan[last] = Tower { ..plan[0], plot: plan[last].plot }
+  tab = open_tab("/?night={number}&towers={plan_code.write(plan)}")
+  tab.click("Let the storm in")
+  wait(1s)
+  open_tab("/").click("Clear the headland")
+  wait(20s)
+
+  expect tab.count(css(".base-note")) == 0 and Speaker.play.calls.size == 1
+  expect_sheet_shows(tab, Speaker.play.calls[0].args.cues)
+  for outcome in ["played", "missing", "howl"] { expect tab.count(css(".names .{outcome}")) > 0 }
 }
 
 test "the page is silent at first, and then plays each change and each gust" with Speaker = Ear {} {
