@@ -1,0 +1,106 @@
+#!/usr/bin/env node
+// Presses the built page's buttons in Chromium, and listens to what it sends to the speakers.
+import assert from "node:assert/strict";
+import { readFileSync } from "node:fs";
+import { after, test } from "node:test";
+import { launch } from "./support/chromium.mjs";
+import { Recording, sampleRate } from "./support/ear.mjs";
+
+const recorder = readFileSync(new URL("support/recorder.js", import.meta.url), "utf8");
+const browser = await launch(process.env.SITE);
+after(() => browser.close());
+
+// Each step is a time in seconds, and the labels or ids of the buttons to click then.
+async function record(address, seconds, ...steps) {
+  const call = `record(${sampleRate}, ${seconds}, ${JSON.stringify(steps)})`;
+  const channels = await browser.visit(address, recorder, call);
+  const decode = (text) => new Float32Array(new Uint8Array(Buffer.from(text, "base64")).buffer);
+  return new Recording(...channels.map(decode));
+}
+
+const keepersStorm = ["Show the keeper's plan", "Show me", "Let the storm in"];
+
+function assertWithin(value, low, high, what) {
+  assert.ok(low <= value && value <= high, `${what} is ${value}, and not from ${low} to ${high}`);
+}
+
+// The notes that sound, as in "C4!+G4", where "!" marks the wide tremble of a howl. A steady note
+// has to be within 5 cents, and a howl has to tremble around a pitch that's within 10.
+function chordIn(sound) {
+  const names = sound.notes().map(({ name, sharpness, spread }) => {
+    const isHowl = spread > 24;
+    assertWithin(Math.abs(sharpness), 0, isHowl ? 10 : 5, `${name}'s error in cents`);
+    return isHowl ? `${name}!` : name;
+  });
+
+  return names.join("+");
+}
+
+// A tune has a word for each gust, with its notes and its length in eighths.
+function assertPlays(sound, eighth, tune) {
+  let end = 0;
+  const heard = tune.split(" ").map((word) => {
+    const [start, eighths] = [end, word.split("/")[1]];
+    end += eighths * eighth;
+    return `${chordIn(sound.between(start + 0.06, end))}/${eighths}`;
+  });
+
+  assert.equal(heard.join(" "), tune);
+  assert.equal(chordIn(sound.between(end + 0.06, end + 0.5)), "");
+}
+
+const threeBlindMice = "E4/2 D4/2 C4/3 /1 E4/2 D4/2 C4/4";
+
+test("the storm plays the first night in tune, with its rest", async () => {
+  assertPlays(await record("/", 5.5, [0, ...keepersStorm]), 0.3, threeBlindMice);
+});
+
+test("it plays chords, on flutes and reeds", async () => {
+  const tune = "E4/3 G4/1 C4+G4/4 E4/3 D4/1 C4/4 D4/3 C4+E4/1 C4+G4/3 C4+E4/1 G3+D4/8";
+  assertPlays(await record("/?night=6", 10.5, [0, ...keepersStorm]), 0.31, tune);
+});
+
+test("the tune is chimed from when it's asked for, however long the page has been open", async () => {
+  const sound = await record("/", 7.5, [0, "gust-1"], [2, "Hear the tune"]);
+  assertPlays(sound.between(2), 0.3, threeBlindMice);
+  assertWithin(sound.spansOf("E4")[0].start, 2, 2.08, "the first chime");
+});
+
+test("each note starts and ends with its gust, and a repeated one is heard twice", async () => {
+  // These are the first seven gusts of "Twinkle, Twinkle", in which the C4 horn jumps to G4.
+  const gusts = {
+    C4: [[0, 0.52], [0.52, 1.04]],
+    G4: [[1.04, 1.56], [1.56, 2.08], [3.12, 4.16]],
+    A4: [[2.08, 2.6], [2.6, 3.12]],
+  };
+
+  const sound = await record("/?night=3", 4.5, [0, ...keepersStorm]);
+  for (const [name, times] of Object.entries(gusts)) {
+    const spans = sound.spansOf(name);
+    assert.equal(spans.length, times.length, `the number of times that ${name} sounds`);
+    for (const [i, [start, end]] of times.entries()) {
+      // Sound is scheduled 40 ms ahead, and a pipe takes up to 60 more to swell.
+      assertWithin(spans[i].start, start + 0.04, start + 0.1, `the start of ${name}`);
+      assertWithin(spans[i].end, end - 0.04, end + 0.04, `the end of ${name}`);
+    }
+  }
+});
+
+test("each kind of pipe is in tune at its lowest note, and at its highest jump", async () => {
+  const pipes = [
+    ["cbate", "gust-1", "G3!"], ["cbaad", "gust-15", "D6!"], // Flutes
+    ["cbbte", "gust-1", "F3!"], ["cbbad", "gust-15", "G5!"], // Horns
+    ["cbctf", "gust-1", "A3!"], ["cbcad", "gust-15", "A5!"], // Reeds
+  ];
+
+  for (const [tower, gust, note] of pipes) {
+    const sound = await record(`/?night=8&towers=${tower}`, 1, [0, gust]);
+    assert.equal(chordIn(sound.between(0.2, 0.6)), note);
+  }
+});
+
+test("a stray tower howls beside the tune, and a missing note isn't heard", async () => {
+  // These are an E4 flute that faces south-west, and a D4 and an A4 that both face west.
+  const sound = await record("/?night=1&towers=bcakfcbamgfdafg", 5.5, [0, "Let the storm in"]);
+  assertPlays(sound, 0.3, "E4/2 D4+A4!/2 /3 /1 E4/2 D4+A4!/2 /4");
+});

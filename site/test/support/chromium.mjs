@@ -1,0 +1,115 @@
+// Serves the built site on the loopback address, and opens it in a headless Chromium.
+import { spawn } from "node:child_process";
+import { once } from "node:events";
+import { existsSync, mkdtempSync, rmSync } from "node:fs";
+import { readFile } from "node:fs/promises";
+import { createServer } from "node:http";
+import { tmpdir } from "node:os";
+import { delimiter, extname, join } from "node:path";
+
+const contentTypes = { ".html": "text/html", ".js": "text/javascript", ".css": "text/css" };
+
+async function serve(folder) {
+  const server = createServer(async (request, response) => {
+    const { pathname } = new URL(request.url, "http://127.0.0.1");
+    const file = join(folder, pathname === "/" ? "index.html" : pathname);
+    const body = await readFile(file).catch(() => null);
+    const type = contentTypes[extname(file)] ?? "application/octet-stream";
+    response.writeHead(body ? 200 : 404, { "content-type": type }).end(body);
+  });
+
+  await once(server.listen(0, "127.0.0.1"), "listening");
+  return server;
+}
+
+function findChromium() {
+  const names = ["chromium", "chromium-browser", "google-chrome", "chrome-headless-shell"];
+  const folders = process.env.PATH.split(delimiter);
+  const paths = names.flatMap((name) => folders.map((folder) => join(folder, name)));
+  const found = process.env.CHROME_PATH ?? paths.find(existsSync);
+  if (!found) throw new Error("Chromium isn't on the PATH, and CHROME_PATH isn't set");
+  return found;
+}
+
+// Returns a function that makes a call of the DevTools protocol. Each message ends in a zero byte.
+function connect(chromium) {
+  const waiting = new Map();
+  let lastId = 0;
+  let unread = "";
+  chromium.stdio[4].setEncoding("utf8").on("data", (text) => {
+    const messages = text.split("\0");
+    messages[0] = unread + messages[0];
+    unread = messages.pop();
+    for (const { id, result, error } of messages.map((message) => JSON.parse(message))) {
+      if (error) waiting.get(id)?.reject(new Error(error.message));
+      else waiting.get(id)?.resolve(result);
+      waiting.delete(id);
+    }
+  });
+
+  chromium.on("exit", () => waiting.forEach((call) => call.reject(new Error("Chromium ended"))));
+  return (method, params, sessionId) =>
+    new Promise((resolve, reject) => {
+      waiting.set(++lastId, { resolve, reject });
+      const message = JSON.stringify({ id: lastId, method, params, sessionId });
+      chromium.stdio[3].write(`${message}\0`, (error) => error && reject(error));
+    });
+}
+
+export async function launch(site) {
+  const profile = mkdtempSync(join(tmpdir(), "headland-"));
+  const flags = ["--headless", "--remote-debugging-pipe", "--disable-background-networking"];
+
+  // Chromium's own sandbox can't be used by root. It only ever opens this site.
+  if (process.getuid?.() === 0) flags.push("--no-sandbox");
+  const chromium = spawn(findChromium(), [...flags, "--mute-audio", `--user-data-dir=${profile}`], {
+    stdio: ["ignore", "ignore", "ignore", "pipe", "pipe"],
+    timeout: 480_000,
+  });
+
+  const ended = once(chromium, "exit");
+  const send = connect(chromium);
+  const server = await serve(site);
+
+  return {
+    // Opens the address with empty storage, runs `script` before the page's own code, and returns
+    // what `expression` gives once the page has been drawn.
+    async visit(address, script, expression) {
+      const { browserContextId } = await send("Target.createBrowserContext");
+      const target = await send("Target.createTarget", { url: "about:blank", browserContextId });
+      const { sessionId } = await send("Target.attachToTarget", { ...target, flatten: true });
+      const tab = (method, params) => send(method, params, sessionId);
+      const evaluate = async (expression, userGesture) => {
+        const options = { expression, userGesture, awaitPromise: true, returnByValue: true };
+        const { result, exceptionDetails } = await tab("Runtime.evaluate", options);
+        if (exceptionDetails) throw new Error(result.description);
+        return result.value;
+      };
+
+      try {
+        await tab("Page.enable");
+        await tab("Page.addScriptToEvaluateOnNewDocument", { source: script });
+        await tab("Page.navigate", { url: `http://127.0.0.1:${server.address().port}${address}` });
+        await evaluate(`(${untilDrawn})()`, false);
+        return await evaluate(expression, true);
+      } finally {
+        await send("Target.disposeBrowserContext", { browserContextId });
+      }
+    },
+
+    async close() {
+      server.close();
+      send("Browser.close").catch(() => {});
+      await ended;
+      rmSync(profile, { recursive: true, force: true, maxRetries: 10 });
+    },
+  };
+}
+
+// This runs in the page. A link's query goes once the link has been followed.
+async function untilDrawn() {
+  while (!document.querySelector(".game") || location.search) {
+    if (performance.now() > 60_000) throw new Error("the page wasn't drawn");
+    await new Promise((resolve) => setTimeout(resolve, 20));
+  }
+}
