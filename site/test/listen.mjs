@@ -11,9 +11,12 @@ const browser = await launch(process.env.SITE);
 after(() => browser.close());
 
 // Each step is a time in seconds, and the labels or ids of the buttons to click then.
-async function record(address, seconds, ...steps) {
+const record = (address, seconds, ...steps) => recordWithStorage({}, address, seconds, ...steps);
+
+async function recordWithStorage(saved, address, seconds, ...steps) {
+  const script = `Object.assign(localStorage, ${JSON.stringify(saved)});\n${recorder}`;
   const call = `record(${sampleRate}, ${seconds}, ${JSON.stringify(steps)})`;
-  const channels = await browser.visit(address, recorder, call);
+  const channels = await browser.visit(address, script, call);
   const decode = (text) => new Float32Array(new Uint8Array(Buffer.from(text, "base64")).buffer);
   return new Recording(...channels.map(decode));
 }
@@ -103,4 +106,37 @@ test("a stray tower howls beside the tune, and a missing note isn't heard", asyn
   // These are an E4 flute that faces south-west, and a D4 and an A4 that both face west.
   const sound = await record("/?night=1&towers=bcakfcbamgfdafg", 5.5, [0, "Let the storm in"]);
   assertPlays(sound, 0.3, "E4/2 D4+A4!/2 /3 /1 E4/2 D4+A4!/2 /4");
+});
+
+test("a muted page sends nothing to the speakers, even with its first sound", async () => {
+  const steps = [[0, "Mute", "Hear the tune"], [1, ...keepersStorm], [2, "gust-2"]];
+  assert.equal((await record("/", 3, ...steps)).peak(), 0);
+});
+
+test("a page that was muted on an earlier visit is silent until it's unmuted", async () => {
+  const steps = [[0, ...keepersStorm], [1.3, "Mute"]];
+  const sound = await recordWithStorage({ muted: "true" }, "/", 2, ...steps);
+  assert.equal(sound.between(0, 1.3).peak(), 0);
+  assert.equal(chordIn(sound.between(1.4, 2)), "C4");
+});
+
+test("muting cuts off a storm and its echo, and the storm keeps its place", async () => {
+  const sound = await record("/", 3.6, [0, ...keepersStorm], [1, "Mute"], [3, "Mute"]);
+  assert.equal(chordIn(sound.between(0.66, 1)), "D4");
+  assert.equal(sound.between(1.1, 3).peak(), 0);
+  assert.equal(chordIn(sound.between(3.06, 3.6)), "D4");
+});
+
+test("a storm that's stopped, or whose towers are cleared, leaves only its echo", async () => {
+  for (const button of ["Stop the storm", "Clear the headland"]) {
+    const sound = await record("/?night=7", 4, [0, ...keepersStorm], [0.5, button]);
+    assert.equal(chordIn(sound.between(0.06, 0.5)), "D4");
+    assertWithin(sound.between(0.7).peak(), 0, 0.05, "the echo");
+    assertWithin(sound.between(3.2).peak(), 0, 1e-6, "what's left after the echo");
+  }
+});
+
+test("a new sound cuts off the one before it", async () => {
+  const sound = await record("/", 3.2, [0, ...keepersStorm], [0.3, "gust-3"]);
+  assertPlays(sound.between(0.3), 0.3, "C4/2 /2 /3");
 });

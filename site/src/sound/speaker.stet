@@ -26,10 +26,12 @@ pub WebAudio is Speaker {
 
 fn start(cues: [Cue]) {
   // A browser allows sound only after a click or a key press, so this waits for the first sound.
-  if @instrument is none and window.supports("AudioContext") { @instrument = Synth(AudioContext()) }
+  if @instrument is none and window.supports("AudioContext") {
+    @instrument = Synth(AudioContext(), @volume)
+  }
+
   stop()
   ready = @instrument else return
-  ready.set_volume(@volume)
   @playing = ready.play(cues)
 }
 

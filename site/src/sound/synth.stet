@@ -9,8 +9,9 @@ import ./cue { Cue, Tone }
 // `volume` is the last node before the speakers, and everything is played into `air`.
 pub type Synth { context: BaseAudioContext, noise: AudioBuffer, air: GainNode, volume: GainNode }
 
-pub fn Synth.new(context: BaseAudioContext) -> Synth {
-  (air, volume) = (GainNode(context), GainNode(context))
+// It starts at its volume, since fading there would let the first of a muted sound through.
+pub fn Synth.new(context: BaseAudioContext, level: F64) -> Synth {
+  (air, volume) = (GainNode(context), GainNode(context, gain: level))
 
   // The limiter keeps a headland full of howls from distorting.
   limiter = DynamicsCompressorNode(context, threshold: -12, knee: 8, ratio: 16)
