@@ -39,13 +39,14 @@ function chordIn(sound) {
   return names.join("+");
 }
 
-// A tune has a word for each gust, with its notes and its length in eighths.
-function assertPlays(sound, eighth, tune) {
+// A tune has a word for each gust, with its notes and its length in eighths. A chime dies away
+// by itself, so it's listened to only for the seconds that it `ringsFor`.
+function assertPlays(sound, eighth, tune, { ringsFor = Infinity } = {}) {
   let end = 0;
   const heard = tune.split(" ").map((word) => {
     const [start, eighths] = [end, word.split("/")[1]];
     end += eighths * eighth;
-    return `${chordIn(sound.between(start + 0.06, end))}/${eighths}`;
+    return `${chordIn(sound.between(start + 0.06, Math.min(end, start + ringsFor)))}/${eighths}`;
   });
 
   assert.equal(heard.join(" "), tune);
@@ -63,9 +64,9 @@ test("it plays chords, on flutes and reeds", async () => {
   assertPlays(await record("/?night=6", 10.5, [0, ...keepersStorm]), 0.31, tune);
 });
 
-test("the tune is chimed from when it's asked for, however long the page has been open", async () => {
+test("the tune is chimed from when it's asked for, after an earlier sound", async () => {
   const sound = await record("/", 7.5, [0, "gust-1"], [2, "Hear the tune"]);
-  assertPlays(sound.between(2), 0.3, threeBlindMice);
+  assertPlays(sound.between(2), 0.3, threeBlindMice, { ringsFor: 0.4 });
   assertWithin(sound.spansOf("E4")[0].start, 2, 2.08, "the first chime");
 });
 
@@ -139,4 +140,39 @@ test("a storm that's stopped, or whose towers are cleared, leaves only its echo"
 test("a new sound cuts off the one before it", async () => {
   const sound = await record("/", 3.2, [0, ...keepersStorm], [0.3, "gust-3"]);
   assertPlays(sound.between(0.3), 0.3, "C4/2 /2 /3");
+});
+
+test("each kind has its own voice, which comes from its tower's side", async () => {
+  // All three play E4. The flute is in the west, the horn near the middle and the reed in the east.
+  const hear = async (tower) =>
+    (await record(`/?night=8&towers=${tower}`, 1, [0, "gust-1"])).between(0.2, 0.6);
+  const [flute, horn, reed] = [await hear("abake"), await hear("cbbie"), await hear("fbcre")];
+  const strongOvertones = (sound) => sound.overtonesOf("E4").map((strength) => strength > 0.25);
+  assert.deepEqual(strongOvertones(flute), [true, false]);
+  assert.deepEqual(strongOvertones(horn), [true, true]);
+  assert.deepEqual(strongOvertones(reed), [false, true]);
+
+  const leftOverRight = (sound) => sound.peak([sound.left]) / sound.peak([sound.right]);
+  assertWithin(leftOverRight(flute), 1.5, 3, "the flute's balance");
+  assertWithin(leftOverRight(reed), 1 / 3, 1 / 1.5, "the reed's balance");
+});
+
+test("a bare headland has only the wind, which rises with the gale and then drops", async () => {
+  const sound = await record("/?night=8", 11.5, [0, "Let the storm in"]);
+  const [at22Knots, at56Knots] = [sound.between(0.3, 1), sound.between(8.3, 9)];
+  assert.equal(chordIn(at22Knots) + chordIn(at56Knots), "");
+  assertWithin(at22Knots.peak(), 0.05, 0.15, "the first wind");
+  assertWithin(at56Knots.peak() / at22Knots.peak(), 1.8, 3, "the wind's growth");
+  assertWithin(sound.between(11).peak(), 0, 0.005, "the calm");
+});
+
+test("a headland full of howls is never loud enough to clip", async () => {
+  // Eight reeds, and then eight horns, all face the strongest gust, and most are on one side.
+  for (const towers of [
+    "facadfbccdfccidfdcededcddcdchdbdcddebcod",
+    "fabndfbbedfcbadfdbcdedbrdcdbkdbdbddebbcd",
+  ]) {
+    const sound = await record(`/?night=8&towers=${towers}`, 9.5, [0, "Let the storm in"]);
+    assertWithin(sound.peak(), 0.5, 1, "the loudest sample");
+  }
 });

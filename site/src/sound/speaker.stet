@@ -10,9 +10,12 @@ pub port Speaker {
   set_muted(is_muted: Bool)
 }
 
+// The limiter lets a crowd of howls peak a little above 1, where they would clip.
+const full_volume = 0.85
+
 var instrument: Synth? = none
 var playing: GainNode? = none
-var volume = 1.0
+var volume = full_volume
 
 pub data WebAudio {}
 
@@ -20,7 +23,7 @@ pub WebAudio is Speaker {
   fn play(self, cues: [Cue]) { start(cues) }
   fn hush(self) { stop() }
   fn set_muted(self, is_muted: Bool) {
-    set_volume(if is_muted { 0.0 } else { 1.0 })
+    set_volume(if is_muted { 0.0 } else { full_volume })
   }
 }
 
