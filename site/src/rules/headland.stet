@@ -25,6 +25,10 @@ pub fn Headland.new(take land: Land, allowance: Size) -> Headland {
 }
 
 pub fn Headland.tower_at(self, plot: Plot) -> Tower? {
+  claim every tower: Tower {
+    (result == tower) == (@towers.has(tower) and tower.plot == plot)
+  }
+
   @towers.first_where(tower => tower.plot == plot)
 }
 
@@ -33,6 +37,8 @@ fn Headland.position_of(self, plot: Plot) -> Size? {
 }
 
 pub fn Headland.is_vacant(self, plot: Plot) -> Bool {
+  claim result == (@land.turf.has(plot) and @tower_at(plot) is none)
+
   @land.turf.has(plot) and @towers.all(tower => tower.plot != plot)
 }
 
@@ -51,6 +57,7 @@ fn Headland.check_vacant(self, plot: Plot) {
 pub fn Headland.raise(edit self, tower: Tower) {
   claim succeeds == old (@is_vacant(tower.plot) and @towers.size < @allowance)
   claim if fails { identical(self, old self) } else { @towers == old @towers + [tower] }
+  claim @land == old @land and @allowance == old @allowance
 
   @check_vacant(tower.plot)
   if @towers.size >= @allowance { fail Refusal.no_pipes_left }
@@ -59,7 +66,10 @@ pub fn Headland.raise(edit self, tower: Tower) {
 
 // Puts `tower` in place of the one on `plot`. That's how a tower is moved, cut or turned.
 pub fn Headland.rebuild(edit self, plot: Plot, tower: Tower) {
+  claim succeeds
+    == old (@tower_at(plot) is not none and (tower.plot == plot or @is_vacant(tower.plot)))
   claim if fails { identical(self, old self) }
+  claim @land == old @land and @allowance == old @allowance
   claim @towers.size == old @towers.size
   claim if succeeds {
     every i, before in old @towers {
@@ -75,6 +85,8 @@ pub fn Headland.rebuild(edit self, plot: Plot, tower: Tower) {
 pub fn Headland.pull_down(edit self, plot: Plot) {
   claim every tower in @towers { tower.plot != plot }
   claim every tower in old @towers { tower.plot == plot or @towers.has(tower) }
+  claim every tower in @towers { (old @towers).has(tower) }
+  claim @land == old @land and @allowance == old @allowance
 
   if @position_of(plot) is some(position) { _ = @towers.remove(position) }
 }

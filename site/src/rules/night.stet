@@ -24,12 +24,26 @@ pub fn Night.par(self) -> Size { @keepers_plan.size }
 
 pub fn Night.note_count(self) -> Int { @beats.sum(beat => beat.wanted.size) }
 
+pub spec fn Night.allows(self, plan: [Tower]) -> Bool {
+  plan.size <= @keepers_plan.size + 2 and every i, tower in plan {
+    @kinds.has(tower.pipe.kind)
+      and @land.turf.has(tower.plot)
+      and every earlier in 0..i { plan[earlier].plot != tower.plot }
+  }
+}
+
 // A plan may come from a link or from storage, so this leaves out any tower that isn't allowed.
 pub fn Night.build(self, plan: [Tower]) -> Headland {
   claim every tower in result.towers { plan.has(tower) and @kinds.has(tower.pipe.kind) }
+  claim result.land == @land and result.allowance == @keepers_plan.size + 2
+
+  // The page builds its headland from the saved plan after each change, and mustn't lose a tower.
+  claim if @allows(plan) { result.towers == plan }
 
   var headland = Headland(@land, @par() + spare_pipes)
-  for tower in plan {
+  for at, tower in plan {
+    invariant if @allows(plan) { headland.towers == plan[..at] }
+
     if @kinds.has(tower.pipe.kind) {
       headland.raise(tower) catch _ { continue }
     }
