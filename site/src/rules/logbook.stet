@@ -12,6 +12,7 @@ pub fn Logbook.best(self, night_number: Int) -> Stars { @stars.get(night_number)
 
 pub fn Logbook.award(edit self, night_number: Int, stars: Stars) {
   claim @best(night_number) == max(stars, old @best(night_number))
+  claim identical(@plans, old @plans)
   claim every other: Int {
     other == night_number or @best(other) == (old self).best(other)
   }

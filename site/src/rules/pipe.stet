@@ -54,6 +54,9 @@ pub fn Pipe.tuned(kind: Kind, note: Pitch) -> Pipe {
 }
 
 pub fn Pipe.voice(self, at_mouth: Knots) -> Voice {
+  claim (result == :silent) == (at_mouth <= @kind.threshold)
+  claim (result == :jumped) == (at_mouth > @kind.jump_threshold)
+
   if at_mouth > @kind.jump_threshold {
     :jumped
   } else if at_mouth > @kind.threshold {

@@ -33,6 +33,10 @@ pub fn parse(code: Str) -> List<Tower>? {
   plan
 }
 
+pub proof fn a_tower_reads_back(tower: Tower) {
+  claim write_tower(tower).size == letters_per_tower and read_tower(write_tower(tower)) == tower
+}
+
 test "a plan reads back as it was written" (plan: List<Tower>) { expect parse(write(plan)) == plan }
 
 test "a code that's cut short or out of range is refused" {

@@ -133,6 +133,10 @@ pub fn at_mouth(headland: Headland, tower: Tower, gust: Gust) -> Knots {
 // The note that a tower plays in a gust, if any.
 pub fn note(headland: Headland, tower: Tower, gust: Gust) -> Pitch? {
   claim (result is not none) == (at_mouth(headland, tower, gust) > tower.pipe.kind.threshold)
+  claim if result is some(pitch) {
+    has_jumped = at_mouth(headland, tower, gust) > tower.pipe.kind.jump_threshold
+    pitch == tower.pipe.base_note() + if has_jumped { tower.pipe.kind.jump } else { 0 }
+  }
 
   // A builder can always count on silence in a lull, and from a mouth with its back to the wind.
   claim if gust.knots <= tower.pipe.kind.threshold { result is none }
