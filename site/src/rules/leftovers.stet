@@ -22,8 +22,10 @@ pub proof fn only_the_surplus_is_left_over(pairs: [Pair], targets: [Note], sound
       and left_over(sounded, sounds_used, note) == max(surplus, 0)
   } by {
     pairs_take_from_both(pairs, targets, sounded, note)
+
+    // If both sides had one left over, the matching wouldn't be complete.
     left_over_is_somewhere(targets, targets_used, note)
-    left_over_is_somewhere(sounded, sounds_used, note)
+    left_over_is_somewhere(sounded, sounds_used, note)  // This is the other side.
   }
 }
 
@@ -37,11 +39,9 @@ proof fn pairs_take_from_both(pairs: [Pair], targets: [Note], sounded: [Note], n
     pairs_take_from_both(earlier, targets, sounded, note)
     using_one_more(targets, pairs.map(pair => pair.target), note)
     using_one_more(sounded, pairs.map(pair => pair.sounded), note)
-    prove earlier.map(pair => pair.target) == pairs.map(pair => pair.target)[..pairs.size - 1]
-    prove earlier.map(pair => pair.sounded) == pairs.map(pair => pair.sounded)[..pairs.size - 1]
   } else {
     using_none(targets, note)
-    using_none(sounded, note)
+    using_none(sounded, note)  // With no pairs, all of both sides is left over.
   }
 }
 

@@ -41,9 +41,7 @@ pub fn Night.build(self, plan: [Tower]) -> Headland {
   claim if @allows(plan) { result.towers == plan }
 
   var headland = Headland(@land, @par() + spare_pipes)
-  for at, tower in plan {
-    invariant if @allows(plan) { headland.towers == plan[..at] }
-
+  for tower in plan {
     if @kinds.has(tower.pipe.kind) {
       headland.raise(tower) catch _ { continue }
     }

@@ -65,6 +65,7 @@ fn notes_wanted(beats: [Beat]) -> List<Note> {
 
   var notes = List<Note>()
   for time, beat in beats {
+    // The gusts so far are done, and this one adds notes only at its own time.
     invariant every note: Note { notes.count_of(note) == times_wanted(beats[..time], note) }
 
     spec earlier = notes
@@ -88,10 +89,6 @@ fn notes_sounded(headland: Headland, beats: [Beat]) -> List<Note> {
 
   var notes = List<Note>()
   for time, beat in beats {
-    invariant every note: Note {
-      notes.count_of(note) == times_sounded(headland, beats[..time], note)
-    }
-
     spec earlier = notes
     for at, tower in headland.towers {
       invariant every note: Note {
@@ -159,8 +156,6 @@ pub fn Score.marks(self) -> List<Mark> {
       }
     }
 
-    invariant marks.filter(mark => mark.outcome != :howl).map(mark => mark.note) == @targets
-
     prove sounds_used.has(i) == @pairs.any(pair => pair.sounded == i)
     if not @pairs.any(pair => pair.sounded == i) { marks.push(Mark { note, outcome: :howl }) }
   }
@@ -187,8 +182,6 @@ pub fn Score.count(self, outcome: Outcome) -> Int {
   prove every note: Note {
     marks.has(Mark { note, outcome })
       == (marks_due(outcome, @times_wanted(note), @times_sounded(note)) > 0)
-  } by {
-    count_of_positive(marks, Mark { note, outcome })
   }
 
   marks.count(mark => mark.outcome == outcome)

@@ -72,7 +72,7 @@ const deepest_shelter = 7
 
 proof fn shifting_halves(knots: Knots, times: Int) {
   require times >= 0
-  claim halved(knots, times) == knots >> min(times, deepest_shelter) by { cases min(times, 8) }
+  claim halved(knots, times) == knots >> min(times, deepest_shelter)
 
   if times > 0 { shifting_halves(knots, times - 1) }
 }
