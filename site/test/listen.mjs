@@ -140,6 +140,9 @@ test("a storm that's stopped, or whose towers are cleared, leaves only its echo"
 test("a new sound cuts off the one before it", async () => {
   const sound = await record("/", 3.2, [0, ...keepersStorm], [0.3, "gust-3"]);
   assertPlays(sound.between(0.3), 0.3, "C4/2 /2 /3");
+
+  const chimed = await record("/", 6.2, [0, ...keepersStorm], [0.8, "Hear the tune"]);
+  assertPlays(chimed.between(0.8), 0.3, threeBlindMice, { ringsFor: 0.4 });
 });
 
 test("each kind has its own voice, which comes from its tower's side", async () => {
