@@ -8,7 +8,7 @@ It's written in Stet, whose pages are experimental. It has been tried only in Ch
 
     stet run --watch    # serves the page, and needs Node 22.15 or later
     stet prove --thorough
-    stet test --thorough --scripts
+    stet test --thorough --scripts    # needs Chromium too
 
 ## How to play
 
@@ -23,30 +23,62 @@ has the exact rules and the keys, and the light bulb shows the keeper's answer.
 
 ## The rules that it keeps
 
-These are **proved**, for every headland and forecast, of the code in site/src/rules.
+These are **proved**, for every headland and forecast, of the code in site/src/rules and
+site/src/sound/cue.stet.
 
 - **A pipe sounds exactly when the wind at its mouth is above its threshold,** and jumps to a higher
-  note above a second one. That wind is never more than the gust, and is at most half of it in a
-  wake, which a tower on the next plot upwind always throws. An unsheltered mouth that faces the
-  gust gets all of it, and one that's turned two points or more away is silent.
+  note above a second one.
+- That wind is exactly what the handbook says. A wake runs straight downwind for one plot, for two
+  from a 6 m pipe or a crag, and for three from a 9 m pipe. Each wake over a plot halves the gust,
+  and nothing else lessens it. A mouth takes all of what's left head-on, half of it from the next
+  point of the compass, and none from any other.
 - **Of two pipes of one kind, the longer always has the lower base note.**
 - **Each target note is matched to one sounded note at most, in order,** and each sounded note to
-  one target at most. A pair has the same pitch and the same gust. No note is left unmatched while
-  the same note sounded unmatched in its gust, and the score holds no sound that a tower didn't make.
-- Towers stand only on turf, one to a plot, within the night's allowance.
-- Awarding stars never lowers a night's best, or changes another night's.
+  one target at most. A pair has the same pitch and the same gust.
+- The score has each note of the tune and each tower's sound just once, and nothing else. In each
+  gust, a pitch is marked as played as often as it's both wanted and sounded. Any shortfall is
+  marked as missing, and any surplus as howls. The tally counts those marks, its played and missing
+  notes add up to the tune, and the first fault is the earliest missing note or howl.
+- A night earns a star exactly when the towers sound every note in its gust, a second when they also
+  sound nothing else, and a third when they're also no more than the keeper's.
+- What's worked out for the synthesizer to play has just the sounds of the score, each in its own
+  gust and for that gust's length, and howls just where the score does. Of two towers on a note
+  that's wanted once, the newer one is blamed. The chimes have just the tune's notes and lengths.
+- Towers stand only on turf, one to a plot, within the night's allowance, which is two more than the
+  keeper's. A tower can be raised or rebuilt whenever that stays so, and no other tower changes.
+  Building from a plan keeps only the night's kinds of pipe, and loses nothing from a plan that's
+  within these limits.
+- Awarding stars never lowers a night's best, or changes another night's, or any towers.
+- Each tower's five letters in a link read back as that tower.
+
+**The proofs stop** at plain values. They don't cover what the page passes to these rules, or what
+it draws, saves and synthesizes from their answers. They take each kind's thresholds, range and jump,
+and each cut's length, from the tables in rules/pipe.stet. They say nothing of a call that panics or
+never ends.
 
 These are **only tested**.
 
-- The length of each wake, and the exact wind under several wakes or at a glancing mouth.
-- That every note of the tune and every sound reaches the score, and the marks, counts and stars
-  that are worked out from its pairs.
+- Each kind's thresholds, range and jump, and a few of the lengths.
 - That each of the 365 nights can be played for three stars, and that its gale ends veered and
   stronger than it began.
-- All that the page shows and does, including dragging, keys, undo, saving, two tabs and links.
-- Which notes the page asks the synthesizer for, and for how long. The synthesizer itself is only
-  tested to run. Its pitches and levels were measured by hand from an offline rendering, and nobody
-  has yet judged it by ear.
+- **That no night changes,** since saves and links name it by its number. rules/published_nights.txt
+  has a fingerprint of each one's title, map, forecast, tune, tempo, pipes and keeper's plan. If
+  that test fails, mend the code and leave the file. An old link and an old save are opened too.
+- All that the page shows and does, including dragging, keys, undo, saving, two tabs and whole links,
+  and that the sheet shows the same storm that the synthesizer was given.
+- **The synthesizer.** site/test/listen.mjs presses the built page's buttons in Chromium, and records
+  its sound offline. It checks the notes of sample nights and of each kind's lowest and highest
+  pipe, to 5 cents, or 10 for a howl, and one tune's starts and ends, to a tenth of a second. It
+  also checks the chimes, the voices, the wind and stopping, that two crowded headlands don't clip,
+  and that a muted page is wholly silent. No test uses a real audio device, and nobody has yet
+  judged the sound by ear.
+
+These are **checked at run time**.
+
+- Saved text has to fit its types, or the page starts from an empty logbook. A link has to be in
+  range, or it's refused.
+- An index or a sum that the compiler couldn't prove safe panics if it's out of range. So does a map
+  that's too large, or a composed night whose towers can't be raised.
 
 ## Where the brief was silent
 
