@@ -17,6 +17,9 @@ const quietestNote = 0.11;
 const overtones = [12, 19, 24, 28, 31];
 
 export class Recording {
+  // Neighboring bands overlap, so each level is kept, by its pitch in cents.
+  #levels = new Map();
+
   constructor(left, right) {
     Object.assign(this, { left, right });
   }
@@ -32,8 +35,14 @@ export class Recording {
     return Math.max(...channels.map(peakOf));
   }
 
-  // The amplitude of the sine wave at a pitch, by Goertzel's method under a Hann window.
   #level(pitch) {
+    const cents = Math.round(100 * pitch);
+    if (!this.#levels.has(cents)) this.#levels.set(cents, this.#measure(pitch));
+    return this.#levels.get(cents);
+  }
+
+  // The amplitude of the sine wave at a pitch, by Goertzel's method under a Hann window.
+  #measure(pitch) {
     const size = this.left.length;
     this.windowed ??= this.left.map(
       (sample, i) => (sample + this.right[i]) * (1 - Math.cos((2 * Math.PI * i) / size)),
