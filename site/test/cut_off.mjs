@@ -31,7 +31,8 @@ function watchSources() {
 // Each step is a time in seconds, and the labels or ids of the buttons to click then.
 function sourcesOf(address, ...steps) {
   const seconds = steps.at(-1)[0] + 0.1;
-  const call = `record(48000, ${seconds}, ${JSON.stringify(steps)}).then(() => [...sources.values()])`;
+  const recording = `record(48000, ${seconds}, ${JSON.stringify(steps)})`;
+  const call = `${recording}.then(() => [...sources.values()])`;
   return browser.visit(address, `(${watchSources})();\n${recorder}`, call);
 }
 
@@ -41,4 +42,23 @@ test("a storm that's stopped has nothing left running a quarter of a second late
   const sources = await sourcesOf(eightReeds, [0, "Let the storm in"], [0.5, "Stop the storm"]);
   assert.ok(sources.length > 100);
   assert.equal(sources.filter(({ stopsAt }) => stopsAt > 0.75).length, 0);
+});
+
+test("whatever cuts a sound off, in whatever order, nothing of it is left running", async () => {
+  const sounds = [["Let the storm in"], ["Hear the tune"], ["gust-15"]];
+  const endings = [["gust-1"], ["Clear the headland", "Undo"]];
+  const stopped = [["Let the storm in", "Stop the storm"], ["Hear the tune", "Stop the tune"]];
+  const presses = sounds.flatMap((sound) => {
+    const others = [...sounds.filter((other) => other !== sound), ...endings];
+    return others.flatMap((other) => [sound, other, ["gust-2"]]);
+  });
+
+  const steps = [...presses, ...stopped].map((labels, i) => [i / 10, ...labels]);
+  const sources = await sourcesOf(eightReeds, ...steps);
+  for (const [time, ...labels] of steps.slice(1)) {
+    const earlier = sources.filter(({ madeAt }) => madeAt < time - 0.05);
+    assert.ok(earlier.length > 0);
+    const left = earlier.filter(({ stopsAt }) => stopsAt > time + 0.25).length;
+    assert.equal(left, 0, `${left} sources outlast "${labels}" at ${time} s`);
+  }
 });
