@@ -1,7 +1,7 @@
 // Sound leaves the page through this port, so that tests can listen to it.
 import browser
 import ./cue { Cue }
-import ./synth { Synth }
+import ./synth { Phrase, Synth }
 
 pub port Speaker {
   // This cuts off whatever was playing.
@@ -14,7 +14,7 @@ pub port Speaker {
 const full_volume = 0.85
 
 var instrument: Synth? = none
-var playing: GainNode? = none
+var playing: Phrase? = none
 var volume = full_volume
 
 pub data WebAudio {}
@@ -39,7 +39,7 @@ fn start(cues: [Cue]) {
 }
 
 fn stop() {
-  if @playing is some(phrase) and @instrument is some(ready) { ready.fade_out(phrase) }
+  if @playing is some(phrase) { phrase.cut_off() }
   @playing = none
 }
 
