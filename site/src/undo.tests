@@ -61,3 +61,26 @@ test "the keeper's plan is shown only after asking, and can be undone" {
   tab.click("Undo")
   expect towers(tab) == ["G4"]
 }
+
+test "Undo still brings one's own towers back after a look at the next night" {
+  tab = open_tab("/")
+  raise(tab, 3, 3)
+  tab.click("Show the keeper's plan")
+  tab.click("Show me")
+  play_storm(tab)
+  tab.click("Next night")
+  go_to(tab, "Three Blind Mice")
+  expect tab.is_enabled("Undo")
+  tab.click("Undo")
+  expect towers(tab) == ["G4"]
+}
+
+test "a link to another night, opened in a new tab, leaves Undo alone" {
+  tab = open_tab("/")
+  build_three_blind_mice(tab)
+  tab.click("Clear the headland")
+  expect towers(open_tab("/?night=2&towers=bcakg")) == ["E4"]
+  expect tab.is_enabled("Undo")
+  tab.click("Undo")
+  expect towers(tab) == ["C4", "D4", "E4"]
+}
