@@ -1,4 +1,4 @@
-import test_tabs { css, open_tab }
+import test_tabs { BrowserTab, css, open_tab }
 import ./helpers { Ear, build_three_blind_mice, go_to, play_storm, raise, towers }
 import ./sound/speaker { Speaker }
 
@@ -83,4 +83,44 @@ test "a link to another night, opened in a new tab, leaves Undo alone" {
   expect tab.is_enabled("Undo")
   tab.click("Undo")
   expect towers(tab) == ["C4", "D4", "E4"]
+}
+
+// Things that a builder may do meanwhile, none of which changes the first night's towers.
+type Detour = same_night | other_night | undo_elsewhere | storm | tab_builds | tab_plays | tab_mutes
+
+fn make_detour(tab: BrowserTab, detour: Detour) {
+  match detour {
+    :same_night => go_to(tab, "Three Blind Mice")
+    :other_night | :undo_elsewhere => {
+      go_to(tab, "Frère Jacques")
+      tab.press_in(css("[aria-label$='column 4, row 4']"), "enter")
+      tab.press("e")
+      if detour == :undo_elsewhere { tab.click("Undo") }
+      go_to(tab, "Three Blind Mice")
+    }
+    :storm => play_storm(tab)
+    :tab_builds => {
+      other = open_tab("/?night=3")
+      other.press_in(css("[aria-label$='column 4, row 4']"), "enter")
+      other.press("e")
+      other.close()
+    }
+    :tab_plays => play_storm(open_tab("/?night=1"))
+    :tab_mutes => open_tab("/").click("Mute")
+  }
+}
+
+test "only a change to a night's own towers affects its Undo and Redo" (detour: Detour) {
+  tab = open_tab("/")
+  raise(tab, 3, 3)
+  make_detour(tab, detour)
+  tab.click("Clear the headland")
+  make_detour(tab, detour)
+  tab.click("Undo")
+  expect towers(tab) == ["G4"]
+  tab.click("Undo")
+  expect towers(tab) == [] and tab.is_disabled("Undo")
+  make_detour(tab, detour)
+  tab.click("Redo")
+  expect towers(tab) == ["G4"]
 }
