@@ -20,7 +20,8 @@ pub view Bench() {
 action offer_keepers_plan() {
   skip if running
 
-  detail = "It gives away one answer, and replaces your towers. Undo brings yours back."
+  detail = "It gives away one answer, and replaces your towers. Undo brings yours back, until "
+    + "you close or reload this page."
   if await dialog.confirm(
     "Show the keeper's plan?",
     detail: detail,

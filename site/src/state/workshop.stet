@@ -14,14 +14,20 @@ import ../rules/reading
 const new_pipe_note = 67
 
 live saved_number = storage.slot<NightNumber>("night", 1)
-live saved = storage.slot("logbook", Logbook {}, on.outside_change: forget_history())
+live saved = storage.slot("logbook", Logbook {}, on.outside_change: finish_cutting())
 
 // Each tab can be on its own night, so the saved number is only where a visit begins.
 pub var number: NightNumber = @saved_number.value
 pub var time: Size = 0
 pub var change_count = 0
 var selected_plot: Plot? = none
-pub var history = undo.History<List<Tower>>.new()
+
+type History = undo.History<List<Tower>>
+
+// The steps that this tab has taken on one night, and the towers that they led to.
+data Trail { history: History, towers: List<Tower> }
+
+var trails = Map<NightNumber, Trail>()
 
 // Finding a note takes several cuts, which are undone together. This is the tower that's being cut.
 var being_cut: Plot? = none
@@ -29,6 +35,12 @@ var being_cut: Plot? = none
 pub live progress = @saved.value
 pub live night = calendar.night_for(@number)
 pub live headland = @night.build(@progress.plan(@number))
+
+// If another tab has changed tonight's towers since, going back would erase its work.
+pub live history = match @trails.get(@number) {
+  some(trail) if trail.towers == @headland.towers => trail.history
+  else => History.new()
+}
 
 pub live selected: Tower? = if @selected_plot is some(plot) {
   @headland.tower_at(plot)
@@ -49,34 +61,32 @@ table explain(refusal: Refusal) -> Str {
 pub fn open(number: NightNumber) {
   (@number, @time, @selected_plot) = (number, 0, none)
   @saved_number.set(number)
-  forget_history()
+  finish_cutting()
 }
 
-fn forget_history() {
-  @history.clear()
-  @being_cut = none
-}
+fn finish_cutting() { @being_cut = none }
 
 pub fn award(stars: Stars) {
   tonight = @number
   @saved.change(it => it.award(tonight, stars))
 }
 
-fn save(towers: List<Tower>) {
+fn save(towers: List<Tower>, history: History) {
   tonight = @number
   @saved.change(it => it.plans[tonight] = copy towers)
+  @trails[tonight] = Trail { history, towers }
   @change_count += 1
-  @being_cut = none
+  finish_cutting()
 }
 
 pub fn step_back() {
-  var towers = copy @headland.towers
-  if @history.undo(edit towers) { save(towers) }
+  var towers = copy @headland.towers, steps = copy @history
+  if steps.undo(edit towers) { save(towers, steps) }
 }
 
 pub fn step_forward() {
-  var towers = copy @headland.towers
-  if @history.redo(edit towers) { save(towers) }
+  var towers = copy @headland.towers, steps = copy @history
+  if steps.redo(edit towers) { save(towers, steps) }
 }
 
 pub fn select(plot: Plot?) { @selected_plot = plot }
@@ -94,8 +104,9 @@ fn change(make_change: fn(edit Headland) fails Refusal, cuts: Plot? = none) -> i
   }
 
   if changed == @headland { return true }
-  if cuts is none or cuts != @being_cut { @history.record(@headland.towers) }
-  save(changed.towers)
+  var steps = copy @history
+  if cuts is none or cuts != @being_cut { steps.record(@headland.towers) }
+  save(changed.towers, steps)
   @being_cut = cuts
   true
 }
