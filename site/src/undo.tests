@@ -110,7 +110,8 @@ fn make_detour(tab: BrowserTab, detour: Detour) {
   }
 }
 
-test "only a change to a night's own towers affects its Undo and Redo" (detour: Detour) {
+test "only a change to a night's own towers affects its Undo and Redo" {
+  detour = Detour.all[each(0..Detour.all.size)]
   tab = open_tab("/")
   raise(tab, 3, 3)
   make_detour(tab, detour)
