@@ -125,3 +125,12 @@ test "only a change to a night's own towers affects its Undo and Redo" {
   tab.click("Redo")
   expect towers(tab) == ["G4"]
 }
+
+test "a stray cut after a storm is undone by itself" {
+  tab = open_tab("/")
+  build_three_blind_mice(tab)
+  play_storm(tab)
+  tab.press("r")
+  tab.click("Undo")
+  expect towers(tab) == ["C4", "D4", "E4"] and tab.is_visible("6 of 6 played")
+}
