@@ -134,3 +134,33 @@ test "a stray cut after a storm is undone by itself" {
   tab.click("Undo")
   expect towers(tab) == ["C4", "D4", "E4"] and tab.is_visible("6 of 6 played")
 }
+
+// The ways to leave off cutting the tower on column 3, row 3, and come back to it.
+type Pause = whole_storm | part_of_a_storm | let_go | other_tower | other_night
+
+test "Undo stops at any length that a builder has settled on" {
+  tab = open_tab("/")
+  raise(tab, 5, 3)
+  raise(tab, 3, 3)
+  tab.type("Length", "10")
+  pause = Pause.all[each(0..Pause.all.size)]
+  match pause {
+    :whole_storm => play_storm(tab)
+    :part_of_a_storm => for _ in 0..2 { tab.press("p") }
+    :let_go => tab.press("escape")
+    :other_tower => tab.press_in(css("[aria-label$='column 5, row 3']"), "enter")
+    :other_night => for title in ["Frère Jacques", "Three Blind Mice"] { go_to(tab, title) }
+  }
+
+  if pause is :let_go | :other_tower | :other_night {
+    tab.press_in(css("[aria-label$='column 3, row 3']"), "enter")
+  }
+
+  // Listening to a gust is part of finding a note.
+  tab.click("Longer")
+  tab.click(css("#gust-2"))
+  tab.click("Longer")
+  expect towers(tab) == ["G4", "D4"]
+  tab.click("Undo")
+  expect towers(tab) == ["G4", "E4"]
+}
