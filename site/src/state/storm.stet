@@ -46,6 +46,7 @@ pub action blow() {
   restart if running
 
   chime_tune.stop()
+  workshop.finish_cutting()
   Speaker.play(cue.for_storm(workshop.headland, workshop.night))
   (tonight, built) = (copy workshop.night, copy workshop.headland)
   var performance = Performance {

@@ -64,7 +64,8 @@ pub fn open(number: NightNumber) {
   finish_cutting()
 }
 
-fn finish_cutting() { @being_cut = none }
+// The next cut will be a step of its own.
+pub fn finish_cutting() { @being_cut = none }
 
 pub fn award(stars: Stars) {
   tonight = @number
@@ -89,7 +90,10 @@ pub fn step_forward() {
   if steps.redo(edit towers) { save(towers, steps) }
 }
 
-pub fn select(plot: Plot?) { @selected_plot = plot }
+pub fn select(plot: Plot?) {
+  @selected_plot = plot
+  finish_cutting()
+}
 
 pub fn pick_gust(time: Int) {
   if 0 <= time < @night.beats.size { @time = time }
