@@ -47,3 +47,11 @@ test "a link that was sent for the year's last night still opens it, and wins it
   expect tab.texts(css(".names .played")).join(" ") == "D4 E4 D4 D4 A4 D5 A4 D5 A4 D5 A4 D5 C5 C5"
   expect tab.texts(css(".verdict .star-row")) == ["★★★"]
 }
+
+test "a link whose tower stands in the sea is damaged, and replaces nothing" {
+  tab = open_tab("/")
+  raise(tab, 3, 3)
+  tab.visit("/?night=1&towers=aaakg")
+  expect tab.count(css("dialog")) == 0
+  expect towers(tab) == ["G4"] and tab.has_text(css(".toast"), "That link is damaged")
+}
