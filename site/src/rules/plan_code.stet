@@ -2,6 +2,7 @@
 import ./compass { Point }
 import ./headland { Tower }
 import ./land { Plot }
+import ./night { Night }
 import ./pipe { Cut, Kind, Pipe }
 
 const letters_per_tower = 5
@@ -27,10 +28,18 @@ fn read_tower(letters: [u8]) -> Tower? {
 
 pub fn write(plan: [Tower]) -> Text { plan.flat_map(write_tower).utf8_lossy() }
 
-pub fn parse(code: Str) -> List<Tower>? {
+fn parse(code: Str) -> List<Tower>? {
   var plan = List<Tower>()
   for letters in code.bytes.chunks(letters_per_tower) { plan.push(try read_tower(letters)) }
   plan
+}
+
+pub fn parse_for(night: Night, code: Str) -> List<Tower>? {
+  // A link gives all of its towers or none, and is refused only if they can't all stand.
+  claim if result is some(plan) { parse(code) == plan and night.build(plan).towers == plan }
+  claim if parse(code) is some(plan) and night.allows(plan) { result == plan }
+
+  parse(code)
 }
 
 pub proof fn a_tower_reads_back(tower: Tower) {

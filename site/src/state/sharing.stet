@@ -22,8 +22,9 @@ pub action copy_link() {
 }
 
 fn read_link() -> (NightNumber, List<Tower>)? {
-  number = try router.query("night")?.to_int()
-  (try NightNumber.of(number), try plan_code.parse(router.query("towers") else ""))
+  number = try NightNumber.of(try router.query("night")?.to_int())
+  code = router.query("towers") else ""
+  (number, try plan_code.parse_for(calendar.night_for(number), code))
 }
 
 // Towers that someone has built are replaced only if they agree.
