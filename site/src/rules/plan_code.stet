@@ -39,7 +39,8 @@ pub fn parse_for(night: Night, code: Str) -> List<Tower>? {
   claim if result is some(plan) { parse(code) == plan and night.build(plan).towers == plan }
   claim if parse(code) is some(plan) and night.allows(plan) { result == plan }
 
-  parse(code)
+  plan = try parse(code)
+  if night.build(plan).towers == plan { plan } else { none }
 }
 
 pub proof fn a_tower_reads_back(tower: Tower) {
