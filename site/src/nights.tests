@@ -69,6 +69,19 @@ test "two tabs build on the same headland without losing a tower" {
   expect towers(first) == ["D4", "F4"] and towers(second) == ["D4", "F4"]
 }
 
+test "a tab that hasn't yet heard of another's tower doesn't erase it" {
+  tab = open_tab("/")
+  raise(tab, 3, 3)
+  tower = `{"plot":{"column":1,"row":2},"pipe":{"kind":"flute","cut":14},"mouth":"south"}`
+  tab.store(:local, "logbook", `{"plans":[[1,[` + tower + `]]],"stars":[]}`, is_heard: false)
+  tab.click(each("Turf, column 5, row 3", "Longer", "Undo", "Clear the headland"))
+  expect towers(tab) == ["C4"] and tab.is_disabled("Undo")
+  expect tab.has_text(css(".toast"), "Another tab had changed these towers")
+  raise(tab, 5, 3)
+  tab.reload()
+  expect towers(tab) == ["C4", "G4"]
+}
+
 test "the game can be played when storage is damaged or full" {
   tab = open_blank_tab()
   tab.store(:local, "logbook", "[nonsense")
