@@ -3,12 +3,27 @@ import json { Json }
 import ./headland { Tower }
 import ./night { Stars }
 
-pub data Logbook { plans: Map<Int, List<Tower>> = Map(), stars: Map<Int, Stars> = Map() }
+pub type Logbook { plans: Map<Int, List<Tower>> = Map(), stars: Map<Int, Stars> = Map() }
 pub Logbook is Json
+
+pub fn Logbook.new() -> Logbook { Logbook {} }
 
 pub fn Logbook.plan(self, night_number: Int) -> List<Tower> { @plans.get(night_number) else [] }
 
 pub fn Logbook.best(self, night_number: Int) -> Stars { @stars.get(night_number) else 0 }
+
+// `seen` is the plan that the builder was looking at. Returns false if another has taken its place.
+pub fn Logbook.revise(edit self, night_number: Int, seen: [Tower], towers: [Tower]) -> Bool {
+  claim result == ((old @plans.get(night_number) else []) == seen)
+  claim if result { @plans.get(night_number) == towers } else { identical(self, old self) }
+  claim identical(@stars, old @stars)
+  claim every other: Int {
+    other == night_number or @plans.get(other) == (old @plans).get(other)
+  }
+
+  @plans[night_number] = copy towers
+  true
+}
 
 pub fn Logbook.award(edit self, night_number: Int, stars: Stars) {
   claim @best(night_number) == max(stars, old @best(night_number))

@@ -14,7 +14,7 @@ import ../rules/reading
 const new_pipe_note = 67
 
 live saved_number = storage.slot<NightNumber>("night", 1)
-live saved = storage.slot("logbook", Logbook {}, on.outside_change: finish_cutting())
+live saved = storage.slot("logbook", Logbook(), on.outside_change: finish_cutting())
 
 // Each tab can be on its own night, so the saved number is only where a visit begins.
 pub var number: NightNumber = @saved_number.value
@@ -73,8 +73,8 @@ pub fn award(stars: Stars) {
 }
 
 fn save(towers: List<Tower>, history: History) {
-  tonight = @number
-  @saved.change(it => it.plans[tonight] = copy towers)
+  (tonight, seen) = (@number, @progress.plan(@number))
+  _ = @saved.change(it => it.revise(tonight, seen, towers))
   @trails[tonight] = Trail { history, towers }
   @change_count += 1
   finish_cutting()
