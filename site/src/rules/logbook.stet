@@ -21,6 +21,7 @@ pub fn Logbook.revise(edit self, night_number: Int, seen: [Tower], towers: [Towe
     other == night_number or @plans.get(other) == (old @plans).get(other)
   }
 
+  if @plan(night_number) != seen { return false }
   @plans[night_number] = copy towers
   true
 }

@@ -36,8 +36,9 @@ fn offer(plan: List<Tower>) {
     if not await dialog.confirm(question, accept: "Replace mine", decline: "Keep mine") { return }
   }
 
-  workshop.replace_all(plan)
-  toasts.show("These towers came with your link. Let the storm in to hear them.")
+  if workshop.replace_all(plan) {
+    toasts.show("These towers came with your link. Let the storm in to hear them.")
+  }
 }
 
 pub fn open_link() {

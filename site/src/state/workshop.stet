@@ -72,12 +72,17 @@ pub fn award(stars: Stars) {
   @saved.change(it => it.award(tonight, stars))
 }
 
-fn save(towers: List<Tower>, history: History) {
+fn save(towers: List<Tower>, history: History) -> ignorable Bool {
   (tonight, seen) = (@number, @progress.plan(@number))
-  _ = @saved.change(it => it.revise(tonight, seen, towers))
+  if not @saved.change(it => it.revise(tonight, seen, towers)) {
+    toasts.show("Another tab had changed these towers, so they're as it left them.", kind: :warning)
+    return false
+  }
+
   @trails[tonight] = Trail { history, towers }
   @change_count += 1
   finish_cutting()
+  true
 }
 
 pub fn step_back() {
@@ -110,7 +115,7 @@ fn change(make_change: fn(edit Headland) fails Refusal, cuts: Plot? = none) -> i
   if changed == @headland { return true }
   var steps = copy @history
   if cuts is none or cuts != @being_cut { steps.record(@headland.towers) }
-  save(changed.towers, steps)
+  if not save(changed.towers, steps) { return false }
   @being_cut = cuts
   true
 }
@@ -162,8 +167,8 @@ pub fn pull_down() {
   change(it => it.pull_down(tower.plot))
 }
 
-pub fn replace_all(plan: [Tower]) {
+pub fn replace_all(plan: [Tower]) -> ignorable Bool {
   built = @night.build(plan)
-  change(it => it = copy built)
   @selected_plot = none
+  change(it => it = copy built)
 }
