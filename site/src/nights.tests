@@ -92,6 +92,18 @@ test "the game can be played when storage is damaged or full" {
   expect towers(tab) == ["C4", "D4", "E4"]
 }
 
+test "a logbook that can't be read is owned up to, and its text is kept" {
+  damaged = each("[nonsense", `{"plans":[],"stars":[[1,3],[2,4]]}`)
+  tab = open_tab("/")
+  expect tab.count(css(".toast")) == 0
+  tab.store(:local, "logbook", damaged)
+  tab.reload()
+  wait(1m)
+  expect tab.count(css(".toast"), showing: "Your saved towers and stars couldn't be read") == 1
+  raise(tab, 3, 3)
+  expect tab.stored(:local, "logbook.unread") == damaged
+}
+
 test "an uncharted night can be won, and brings another into the list" {
   tab = open_tab("/")
   go_to(tab, "The Biscay Reel")
