@@ -102,3 +102,15 @@ test "typing to find a night in the list doesn't work on the selected tower" {
   for key in ["d", "r", "x"] { tab.press(key) }
   expect tab.is_visible(unmoved)
 }
+
+test "holding P lets the storm in once, while holding R goes on cutting" {
+  tab = open_tab("/")
+  raise(tab, 3, 3)
+  tab.key_down("r")
+  tab.key_repeat("r")
+  tab.key_up("r")
+  expect towers(tab) == ["F4"]
+  tab.key_down("p")
+  for _ in 0..3 { tab.key_repeat("p") }
+  expect tab.is_visible("Stop the storm")
+}
