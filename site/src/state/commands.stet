@@ -40,7 +40,7 @@ pub fn press(key: KeyEvent) {
   chosen = @listener.press(key, all) else return
   dragging.cancel()
   match chosen {
-    :play => storm.toggle()
+    :play => if not key.repeat { storm.toggle() }
     :gust(steps) => storm.try_gust((workshop.time + steps).floor_mod(workshop.night.beats.size))
     :lengthen(marks) => workshop.lengthen(marks)
     :turn(steps) => workshop.turn(steps)
