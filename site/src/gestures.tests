@@ -63,6 +63,17 @@ test "a touch that's interrupted moves nothing" {
   expect tab.is_visible(unmoved) and tab.count(css(".landing")) == 0
 }
 
+test "a finger that brushes the sea doesn't drop the tower that another is carrying" {
+  tab = open_tab("/")
+  raise(tab, 3, 3)
+  tab.finger_down(field, 376.0, 306.0)
+  tab.finger_move(field, 482.0, 306.0)
+  tab.finger_down(field, 60.0, 500.0, finger: 2)
+  tab.finger_up(finger: 2)
+  tab.finger_up()
+  expect tab.is_visible("G4 flute facing south-west, column 4, row 3")
+}
+
 test "pulling the grip up lengthens the pipe, as far as it can go" {
   tab = open_tab("/")
   raise(tab, 3, 3)
