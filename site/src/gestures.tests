@@ -74,6 +74,26 @@ test "a finger that brushes the sea doesn't drop the tower that another is carry
   expect tab.is_visible("G4 flute facing south-west, column 4, row 3")
 }
 
+test "only the finger that began a drag steers it or ends it" {
+  // These are the tower's body, carried one plot east, and its grip, pulled up by three marks.
+  (from, to, outcome) = each(
+    ((376.0, 306.0), (482.0, 306.0), "G4 flute facing south-west, column 4, row 3"),
+    ((406.0, 259.0), (406.0, 244.0), "E4 flute facing south-west, column 3, row 3"),
+  )
+
+  tab = open_tab("/")
+  raise(tab, 3, 3)
+  tab.finger_down(field, from.0, from.1)
+  tab.finger_down(field, 728.0, 284.0, finger: 2)
+  tab.finger_move(field, 60.0, 500.0, finger: 2)
+  lifts_first = each(true, false)
+  if lifts_first { tab.finger_up(finger: 2) }
+  tab.finger_move(field, to.0, to.1)
+  tab.finger_up()
+  if not lifts_first { tab.finger_up(finger: 2) }
+  expect tab.is_visible(outcome) and towers(tab).size == 1
+}
+
 test "pulling the grip up lengthens the pipe, as far as it can go" {
   tab = open_tab("/")
   raise(tab, 3, 3)
