@@ -17,6 +17,9 @@ const at_rest = Spot { x: 0.0, y: 0.0 }
 
 var current: Drag? = none
 
+// Another tab may have pulled down the tower meanwhile, and then the drag does nothing more.
+live held: Drag? = if workshop.selected?.plot == @current?.tower.plot { @current } else { none }
+
 // Where the carried tower would stand if it were let go.
 pub live landing: Plot? = if @current is some(drag) {
   projection.plot_under(foot_of(drag.tower.plot))
@@ -39,7 +42,8 @@ pub fn grab(tower: Tower, handle: Handle, event: PointerEvent) {
 
 // The event has to be the whole picture's, since its width gives the scale.
 pub fn follow(event: PointerEvent) {
-  drag = held_by(event) else return
+  drag = @held else return
+  if drag.pointer_id != event.id { return }
   scale = projection.width / event.width
   offset = Spot {
     x: (event.client_x - drag.start.x) * scale,
@@ -56,18 +60,12 @@ pub fn follow(event: PointerEvent) {
 }
 
 pub fn release(event: PointerEvent) {
-  if held_by(event) is not none and @landing is some(plot) { workshop.move_to(plot) }
+  if @held is some(drag) {
+    if drag.pointer_id != event.id { return }
+    if @landing is some(plot) { workshop.move_to(plot) }
+  }
+
   cancel()
 }
 
 pub fn cancel() { @current = none }
-
-// Another tab may have pulled down the tower meanwhile, and then the drag does nothing more.
-fn held_by(event: PointerEvent) -> Drag? {
-  drag = try @current
-  if drag.pointer_id == event.id and workshop.selected?.plot == drag.tower.plot {
-    drag
-  } else {
-    none
-  }
-}
