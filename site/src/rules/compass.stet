@@ -24,5 +24,13 @@ pub fn Point.steps_to(self, other: Point) -> Int {
 
 pub fn Point.degrees(self) -> Int { Int(self) * 45 }
 
+// Turns and degrees come from the order of the table, so its rows have to go round the compass.
+pub proof fn the_next_point_is_just_clockwise(point: Point) {
+  spec next = point.turned(1)
+  claim (next.dx - point.dx).abs() + (next.dy - point.dy).abs() == 1
+  claim point.dx * next.dy > point.dy * next.dx
+  claim Point.north.degrees() == 0 and next.degrees() == (point.degrees() + 45) % 360
+}
+
 expect Point.north_west.turned(1) == :north and Point.north.turned(-2) == :west
 expect Point.north_west.steps_to(:north_east) == 2 and Point.north.steps_to(:north_west) == -1

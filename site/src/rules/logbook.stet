@@ -8,9 +8,17 @@ pub Logbook is Json
 
 pub fn Logbook.new() -> Logbook { Logbook {} }
 
-pub fn Logbook.plan(self, night_number: Int) -> List<Tower> { @plans.get(night_number) else [] }
+pub fn Logbook.plan(self, night_number: Int) -> List<Tower> {
+  claim if @plans.get(night_number) is some(saved) { result == saved } else { result.is_empty() }
 
-pub fn Logbook.best(self, night_number: Int) -> Stars { @stars.get(night_number) else 0 }
+  @plans.get(night_number) else []
+}
+
+pub fn Logbook.best(self, night_number: Int) -> Stars {
+  claim if @stars.get(night_number) is some(earned) { result == earned } else { result == 0 }
+
+  @stars.get(night_number) else 0
+}
 
 // `seen` is the plan that the builder was looking at. Returns false if another has taken its place.
 pub fn Logbook.revise(edit self, night_number: Int, seen: [Tower], towers: [Tower]) -> Bool {

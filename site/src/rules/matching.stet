@@ -11,7 +11,9 @@ fn Note.precedes(self, other: Note) -> Bool {
 
 pub spec fn is_in_order(notes: [Note]) -> Bool {
   every later in 0..notes.size {
-    every earlier in 0..later { not notes[later].precedes(notes[earlier]) }
+    every earlier in 0..later {
+      (notes[earlier].time, notes[earlier].pitch) <= (notes[later].time, notes[later].pitch)
+    }
   }
 }
 

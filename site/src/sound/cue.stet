@@ -57,6 +57,16 @@ pub fn for_gust(headland: Headland, beat: Beat, length: Duration) -> Cue {
     }
   }
 
+  // Each tower that sounds is heard in its own voice, and howls only if older ones have its note
+  // as often as it's wanted.
+  claim every i, tower in headland.towers {
+    if wind.note(headland, tower, beat.gust) is some(pitch) {
+      older = headland.towers[..i].count(one => wind.note(headland, one, beat.gust) == pitch)
+      is_howl = older >= beat.wanted.count_of(pitch)
+      result.tones.has(Tone { kind: tower.pipe.kind, pitch, column: tower.plot.column, is_howl })
+    }
+  }
+
   readings = reading.readings(headland, beat)
   proof tones_follow_readings(readings)
   Cue { length, wind: beat.gust.knots, tones: readings.filter_map(tone_of) }
@@ -68,6 +78,7 @@ pub fn for_storm(headland: Headland, night: Night) -> List<Cue> {
     result[time].length == night.eighth * beat.eighths
       and result[time].wind == beat.gust.knots
       and result[time].chimes.is_empty()
+      and result[time].tones == for_gust(headland, beat, result[time].length).tones
   }
 
   // The storm's sound has just the notes of its score, and howls just where the score says so.
