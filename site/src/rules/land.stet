@@ -32,7 +32,8 @@ pub fn Land.from_map(map: Str) -> Land {
       match word[column] {
         '.' => land.turf.push(plot)
         '#' => land.crags.push(plot)
-        else => {}
+        '~' => {}
+        else => panic("a map has only turf, crags and sea")
       }
     }
   }

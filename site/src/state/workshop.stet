@@ -84,6 +84,9 @@ pub fn award(stars: Stars) {
 }
 
 fn save(towers: List<Tower>, history: History) -> ignorable Bool {
+  // A Headland takes any kind of pipe, but one that tonight lacks would vanish once it was saved.
+  if @night.build(towers).towers != towers { panic("these towers can't all stand tonight") }
+
   (tonight, seen) = (@number, @progress.plan(@number))
   if not @saved.change(it => it.revise(tonight, seen, towers)) {
     toasts.show("Another tab had changed these towers, so they're as it left them.", kind: :warning)
@@ -112,7 +115,8 @@ pub fn select(plot: Plot?) {
 }
 
 pub fn pick_gust(time: Int) {
-  if 0 <= time < @night.beats.size { @time = time }
+  if not (0 <= time < @night.beats.size) { panic("tonight has no such gust") }
+  @time = time
 }
 
 // Makes a change that can be undone. If it's refused, this says why and returns false.
