@@ -164,3 +164,17 @@ test "Undo stops at any length that a builder has settled on" {
   tab.click("Undo")
   expect towers(tab) == ["G4", "E4"]
 }
+
+test "a cut that follows another tab's is a step of its own, even if the news came late" {
+  tab = open_tab("/")
+  raise(tab, 3, 3)
+  tab.click("Longer")
+  tower = `{"plot":{"column":2,"row":2},"pipe":{"kind":"flute","cut":14},"mouth":"south"}`
+  is_heard = each(true, false)
+  tab.store(:local, "logbook", `{"plans":[[1,[` + tower + `]]],"stars":[]}`, is_heard: is_heard)
+  if not is_heard { tab.click("Longer") }
+  tab.click("Longer")
+  expect towers(tab) == ["B3"]
+  tab.click("Undo")
+  expect towers(tab) == ["C4"] and tab.is_disabled("Undo")
+}
