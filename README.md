@@ -10,6 +10,30 @@ It's written in Stet, whose pages are experimental. It has been tried only in Ch
     stet prove --thorough
     stet test --thorough --scripts    # needs Chromium too
 
+## Questions for the owner
+
+The brief doesn't settle these. Each says what the page does today, and then the alternative.
+
+1. **Should a note have to come in its own gust?** It does, so a tune that's played in order but
+   one gust late is marked as missing notes and howls. The brief asks only for order.
+2. **Should the keeper's plan, or a friend's link, earn stars?** They do, and stars are never taken
+   back, so one look marks a night as won for good. They could earn none until they're changed.
+3. **Should the third star be harder on the composed nights?** On 229 of the 357, the keeper's plan
+   still earns three stars with a tower pulled down. A lower count would change published nights.
+4. **Should the gale veer and strengthen at every gust?** It does over each whole night, but 22% of
+   the changes of gust back, and 37% drop. A steadier one would change published nights too.
+5. **Should Undo outlast the page?** It's kept for each night until the page is closed or reloaded,
+   or another tab changes that night's towers. After that, towers that were cleared or replaced are
+   gone, and clearing doesn't ask first. The replaced plan could be saved.
+6. **Should saves be harder to lose?** A browser that's killed can lose its last minute of them, and
+   one bad value in the saved text sets the whole logbook aside. A record for each night would
+   limit both, but people's saves would have to be moved.
+7. **Should a link be checked for being whole?** One that's cut off just between two towers opens
+   with the earlier ones, and a wrong letter may give another fair plan. New links could have a
+   check letter.
+8. **Should the list show all 365 nights?** It shows at least nine, and one past the furthest that's
+   been built on or played, or is open. None is locked, and `?night=200` opens any.
+
 ## How to play
 
 1. Pick a gust in the forecast, to see its wind and the note that it wants.
@@ -42,14 +66,18 @@ site/src/sound/cue.stet.
 - A night earns a star exactly when the towers sound every note in its gust, a second when they also
   sound nothing else, and a third when they're also no more than the keeper's.
 - What's worked out for the synthesizer to play has just the sounds of the score, each in its own
-  gust and for that gust's length, and howls just where the score does. Of two towers on a note
-  that's wanted once, the newer one is blamed. The chimes have just the tune's notes and lengths.
+  gust, for that gust's length and in its own tower's voice, and howls just where the score does. Of
+  two towers on a note that's wanted once, the newer one is blamed. The chimes have just the tune's
+  notes and lengths.
 - Towers stand only on turf, one to a plot, within the night's allowance, which is two more than the
   keeper's. A tower can be raised or rebuilt whenever that stays so, and no other tower changes.
-  Building from a plan keeps only the night's kinds of pipe, and loses nothing from a plan that's
-  within these limits.
+  Pulling one down leaves the rest in their order. Building from a plan keeps only the night's kinds
+  of pipe, and loses nothing from a plan that's within these limits.
+- Saving a night's towers works exactly when the logbook still has the plan that they were made
+  from, and changes no other night and no stars.
 - Awarding stars never lowers a night's best, or changes another night's, or any towers.
-- Each tower's five letters in a link read back as that tower.
+- Each tower's five letters in a link read back as that tower. The towers that are read from a link
+  are accepted if they can all stand on its night, and otherwise none is.
 
 **The proofs stop** at plain values. They don't cover what the page passes to these rules, or what
 it draws, saves and synthesizes from their answers. They take each kind's thresholds, range and jump,
@@ -70,24 +98,27 @@ These are **only tested**.
   its sound offline. It checks the notes of sample nights and of each kind's lowest and highest
   pipe, to 5 cents, or 10 for a howl, and one tune's starts and ends, to a tenth of a second. It
   also checks the chimes, the voices, the wind and stopping, that two crowded headlands don't clip,
-  and that a muted page is wholly silent. No test uses a real audio device, and nobody has yet
-  judged the sound by ear.
+  and that a muted page is wholly silent. site/test/cut_off.mjs checks that a sound which is cut
+  off leaves nothing running. No test uses a real audio device, and nobody has yet judged the sound
+  by ear.
 
 These are **checked at run time**.
 
-- Saved text has to fit its types, or the page starts from an empty logbook. A link has to be in
-  range, or it's refused.
+- Saved text has to fit its types. If the logbook's doesn't, the page says so and starts an empty
+  one, and the old text is kept in storage as "logbook.unread". A link has to be in range, or it's
+  refused.
 - An index or a sum that the compiler couldn't prove safe panics if it's out of range. So does a map
-  that's too large, or a composed night whose towers can't be raised.
+  that's too large or has a stray letter, a composed night whose towers can't be raised, or a save
+  of towers that can't all stand on their night.
 
 ## Where the brief was silent
 
 - A note counts only in its own gust. The right pitch at another time is a howl, and so is a second
   pipe on the right note.
 - Wind is in whole knots, rounded down, and "passes its threshold" means strictly above it.
-- A gale veers and strengthens over the whole night, but may back or drop from one gust to the next.
-- Every night is open from the start, and the keeper's plan earns stars like any other. It's one
-  answer, and isn't promised to be the smallest.
+- A run of cuts to one pipe is undone as one step. It ends at any other change, at a storm, or when
+  a tower is picked or let go.
+- A change that's made to towers which another tab has since replaced is refused, with a notice.
 
 ## The code
 
