@@ -145,6 +145,13 @@ test("a new sound cuts off the one before it", async () => {
   assertPlays(chimed.between(0.8), 0.3, threeBlindMice, { ringsFor: 0.4 });
 });
 
+test("a storm is heard after the browser has suspended the chimes, unless it's muted", async () => {
+  const address = "/?night=1&towers=bcakfcbamgebaoh";
+  const steps = [[0, "Hear the tune"], [0.8, { state: "suspended" }, "Let the storm in"]];
+  assertPlays((await record(address, 6.3, ...steps)).between(0.8), 0.3, threeBlindMice);
+  assert.equal((await recordWithStorage({ muted: "true" }, address, 2, ...steps)).peak(), 0);
+});
+
 test("each kind has its own voice, which comes from its tower's side", async () => {
   // All three play E4. The flute is in the west, the horn near the middle and the reed in the east.
   const hear = async (tower) =>

@@ -82,7 +82,7 @@ export async function launch(site) {
       const evaluate = async (expression, userGesture) => {
         const options = { expression, userGesture, awaitPromise: true, returnByValue: true };
         const { result, exceptionDetails } = await tab("Runtime.evaluate", options);
-        if (exceptionDetails) throw new Error(result.description);
+        if (exceptionDetails) throw new Error(exceptionDetails.exception.description);
         return result.value;
       };
 

@@ -13,19 +13,33 @@ async function click(label) {
   await new Promise(requestAnimationFrame);
 }
 
-// Each step is a time in seconds, and the buttons to click while the audio clock stands there.
+// Each step is a time in seconds, and the buttons to click while the audio clock stands there. In
+// place of a button, `{ state: "suspended" }` has the browser halt the audio.
 async function record(sampleRate, seconds, steps) {
   const context = new OfflineAudioContext(2, Math.round(seconds * sampleRate), sampleRate);
   window.AudioContext = function () {
     return context;
   };
 
+  // The page isn't shown the recorder's own pauses, and can't end them.
+  const carryOn = context.resume.bind(context);
+  let state = "running";
+  Object.defineProperty(context, "state", { get: () => state });
+  context.resume = async () => {
+    state = "running";
+  };
+
   const pauses = steps.map(([time]) => context.suspend(time));
   const rendering = context.startRendering();
   for (const [i, [, ...labels]] of steps.entries()) {
     await pauses[i];
-    for (const label of labels) await click(label);
-    await context.resume();
+    for (const label of labels) {
+      if (label.state) state = label.state;
+      else await click(label);
+    }
+
+    if (state !== "running") throw new Error(`the page left its audio ${state}`);
+    await carryOn();
   }
 
   const sound = await rendering;
