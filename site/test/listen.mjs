@@ -16,9 +16,7 @@ const record = (address, seconds, ...steps) => recordWithStorage({}, address, se
 async function recordWithStorage(saved, address, seconds, ...steps) {
   const script = `Object.assign(localStorage, ${JSON.stringify(saved)});\n${recorder}`;
   const call = `record(${sampleRate}, ${seconds}, ${JSON.stringify(steps)})`;
-  const channels = await browser.visit(address, script, call);
-  const decode = (text) => new Float32Array(new Uint8Array(Buffer.from(text, "base64")).buffer);
-  return new Recording(...channels.map(decode));
+  return Recording.decode(await browser.visit(address, script, call));
 }
 
 const keepersStorm = ["Show the keeper's plan", "Show me", "Let the storm in"];

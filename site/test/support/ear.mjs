@@ -24,6 +24,12 @@ export class Recording {
     Object.assign(this, { left, right });
   }
 
+  // Reads the channels that recorder.js returns.
+  static decode(channels) {
+    const decode = (text) => new Float32Array(new Uint8Array(Buffer.from(text, "base64")).buffer);
+    return new Recording(...channels.map(decode));
+  }
+
   between(start, end = Infinity) {
     const cut = (samples) => samples.subarray(start * sampleRate, end * sampleRate);
     if (cut(this.left).length === 0) throw new Error(`nothing was recorded at ${start} s`);
