@@ -28,14 +28,31 @@ pub WebAudio is Speaker {
 }
 
 fn start(cues: [Cue]) {
-  // A browser allows sound only after a click or a key press, so this waits for the first sound.
-  if @instrument is none and window.supports("AudioContext") {
-    @instrument = Synth(AudioContext(), @volume)
-  }
-
+  if not window.supports("AudioContext") { return }
   stop()
-  ready = @instrument else return
+  ready = clean_instrument()
+  @instrument = ready
+
+  // A halted clock stands still, so the phrase loses nothing by waiting for it.
   @playing = ready.play(cues)
+  if ready.context.state != :running { wake(ready.context) }
+}
+
+fn clean_instrument() -> Synth {
+  // A browser allows sound only after a click or a key press, so this waits for the first sound.
+  used = @instrument else return Synth(AudioContext(), @volume)
+  if used.context.state == :running { return used }
+
+  // The browser has halted the audio, with the last sound and its echo still inside.
+  used.unplug()
+  Synth(if used.context.state == :closed { AudioContext() } else { used.context }, @volume)
+}
+
+// A browser may refuse, or never answer. The next sound then asks again.
+action wake(context: AudioContext) {
+  overlap if running
+
+  await context.resume() catch _ {}
 }
 
 fn stop() {

@@ -7,10 +7,15 @@ import ../rules/pitch { Pitch }
 import ./cue { Cue, Tone }
 
 // `volume` is the last node before the speakers, and everything is played into `air`.
-pub type Synth { context: BaseAudioContext, noise: AudioBuffer, air: GainNode, volume: GainNode }
+pub type Synth {
+  pub readonly context: AudioContext,
+  noise: AudioBuffer,
+  air: GainNode,
+  volume: GainNode,
+}
 
 // It starts at its volume, since fading there would let the first of a muted sound through.
-pub fn Synth.new(context: BaseAudioContext, level: F64) -> Synth {
+pub fn Synth.new(context: AudioContext, level: F64) -> Synth {
   (air, volume) = (GainNode(context), GainNode(context, gain: level))
 
   // The limiter keeps a headland full of howls from distorting.
@@ -41,6 +46,9 @@ fn white_noise(context: BaseAudioContext, seconds: F64, fade: F64) -> AudioBuffe
 pub fn Synth.set_volume(self, level: F64) {
   @volume.gain.set_target_at_time(level, @context.current_time, 0.005)
 }
+
+// Nothing more of this synthesizer is heard, not even its echo.
+pub fn Synth.unplug(self) { @volume.disconnect() }
 
 // All that one call of `play` has set going, and the node that it plays through.
 pub type Phrase { output: GainNode, sources: List<AudioScheduledSourceNode> = [] }
