@@ -51,7 +51,7 @@ fn game_state(tab: BrowserTab) -> List<Text> {
 const game_keys = commands.all.map(command => command.keys.replace("mod", "ctrl"))
 
 // The ways to be left with the list closed.
-type Leaving = never_opened | escape | tab_and_back | its_button | pick_by_pointer | pick_by_key
+type Leaving = never_opened | escape | tab_and_back | click_outside | pick_by_pointer | pick_by_key
 
 fn leave_list(tab: BrowserTab, leaving: Leaving) {
   if leaving == :never_opened { tab.focus(nights) } else { tab.click(nights) }
@@ -59,7 +59,7 @@ fn leave_list(tab: BrowserTab, leaving: Leaving) {
     :never_opened => {}
     :escape => tab.press("escape")
     :tab_and_back => for key in ["tab", "shift+tab"] { tab.press(key) }
-    :its_button => tab.click(nights)
+    :click_outside => tab.click(css(".floating-backdrop"))
     :pick_by_pointer => tab.click(css("[role=option]", showing: "Three Blind Mice"))
     :pick_by_key => tab.press("enter")
   }
@@ -70,11 +70,9 @@ test "however the list was left, each of the handbook's keys does what it does e
   leaving = Leaving.all[each(0..Leaving.all.size)]
   (tab, twin) = (open_tab("/"), open_tab("/", browser: "twin"))
   for key in game_keys {
-    for one in [tab, twin] {
-      select_a_tower(one)
-      leave_list(one, leaving)
-    }
-
+    for one in [tab, twin] { select_a_tower(one) }
+    leave_list(tab, leaving)
+    if leaving is :pick_by_pointer | :pick_by_key { go_to(twin, "Three Blind Mice") }
     tab.press(key)
     twin.press_in(css("#gust-1"), key)
     expect not list_is_open(tab) and game_state(tab) == game_state(twin)
@@ -97,6 +95,8 @@ test "the list can be opened, searched and picked from by keys, just after one o
   tab.press_in(nights, "f")
   tab.press(each("enter", "space", "down"))
   expect tab.is_focused(css("[role=option]", showing: "Three Blind Mice"))
-  for key in ["d", "r", "enter"] { tab.press(key) }
+
+  // The list is searched by the start of a row, which is its number.
+  for key in ["4", "enter"] { tab.press(key) }
   expect tab.texts(nights) == ["Night 4 Drunken Sailor"] and tab.is_focused(nights)
 }

@@ -5,6 +5,7 @@ import widgets/menus
 import ../rules/calendar { NightNumber }
 import ../rules/charted
 import ../sound/speaker { Speaker }
+import ../state/commands
 import ../state/sharing
 import ../state/storm
 import ../state/workshop
@@ -36,7 +37,15 @@ view NightPicker() {
   live furthest = max(workshop.progress.furthest(), max(charted.nights.size, workshop.number))
   live last_listed = min(@furthest, calendar.last_night - 1) + 1
 
-  <menus.Select id="nights" class="nights" popup_label="Nights">
+  // The list's button opens the list at any letter, to search it, and keeps that key from the page.
+  fn leave_to_game(key: KeyEvent) {
+    if commands.press(key) {
+      key.stop_propagation()
+      menus.close_menu()
+    }
+  }
+
+  <menus.Select id="nights" class="nights" popup_label="Nights" on.keydown={leave_to_game(event)}>
     view label() {
       <span><span class="muted">"Night {workshop.number} "</span> {workshop.night.title}</span>
     }

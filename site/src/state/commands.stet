@@ -36,8 +36,9 @@ pub const all: List<Command<Action>> = [
 
 var listener = shortcuts.Listener()
 
-pub fn press(key: KeyEvent) {
-  chosen = @listener.press(key, all) else return
+// Returns false if the key isn't one of the game's.
+pub fn press(key: KeyEvent) -> ignorable Bool {
+  chosen = @listener.press(key, all) else return false
   dragging.cancel()
   match chosen {
     :play => if not key.repeat { storm.toggle() }
@@ -50,4 +51,6 @@ pub fn press(key: KeyEvent) {
     :undo => workshop.step_back()
     :redo => workshop.step_forward()
   }
+
+  true
 }
