@@ -106,6 +106,39 @@ test "pulling the grip up lengthens the pipe, as far as it can go" {
   expect tab.is_visible("G3 flute facing south-west, column 3, row 3")
 }
 
+test "Escape puts back the length from before a pull, and leaves Redo" {
+  tab = open_tab("/")
+  raise(tab, 3, 3)
+  tab.press("e")
+  tab.click("Undo")
+  tab.point_at(field, 406.0, 259.0)
+  tab.pointer_down()
+  tab.point_at(field, 406.0, 244.0)
+  expect towers(tab) == ["E4"]
+  tab.press("escape")
+  tab.pointer_up()
+  expect tab.is_visible(unmoved)
+  tab.click("Redo")
+  expect tab.is_visible("G4 flute facing west, column 3, row 3")
+}
+
+test "a pull that the browser interrupts is neither a step nor saved" {
+  tab = open_tab("/")
+  raise(tab, 3, 3)
+  tab.finger_down(field, 406.0, 259.0)
+  tab.finger_move(field, 406.0, 244.0)
+  expect towers(tab) == ["E4"]
+  tab.cancel_touch()
+  expect towers(tab) == ["G4"]
+  if each(true, false) {
+    tab.click("Undo")
+    expect towers(tab) == []
+  } else {
+    tab.reload()
+    expect towers(tab) == ["G4"]
+  }
+}
+
 test "the keys cut, turn and move a tower, which hops over others and stops at the edge" {
   tab = open_tab("/")
   for key in ["r", "e", "w", "x"] { tab.press(key) }
