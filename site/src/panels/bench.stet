@@ -106,6 +106,7 @@ view Length(fitted: Pipe) {
     >
       <Icon name={icons.minus}/>
     </button>
+    // A drag may end with no change, and a context menu can swallow its pointerup.
     <input
       type="range"
       aria-label="Length"
@@ -113,7 +114,11 @@ view Length(fitted: Pipe) {
       min="0"
       max={pipe.longest_cut}
       value={fitted.cut}
+      on.pointerdown={if event.button == 0 { workshop.begin_trial() }}
       on.input={workshop.cut_to(value)}
+      on.change={workshop.keep_trial()}
+      on.pointerup={workshop.keep_trial()}
+      on.pointercancel={workshop.drop_trial()}
       on.keydown={if event.key.starts_with("Arrow") { event.stop_propagation() }}
     />
     <button

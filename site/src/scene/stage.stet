@@ -26,7 +26,7 @@ pub view Stage() {
         aria-label="The headland"
         on.pointermove={dragging.follow(event)}
         on.pointerup={dragging.release(event)}
-        on.pointercancel={dragging.cancel()}
+        on.pointercancel={dragging.interrupt(event)}
       >
         <Metals/>
         for plot in @ground.turf key plot.name() { <Turf plot={plot}/> }

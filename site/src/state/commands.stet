@@ -39,7 +39,7 @@ var listener = shortcuts.Listener()
 // Returns false if the key isn't one of the game's.
 pub fn press(key: KeyEvent) -> ignorable Bool {
   chosen = @listener.press(key, all) else return false
-  dragging.cancel()
+  if chosen == :let_go { dragging.abandon() } else { dragging.stop() }
   match chosen {
     :play => if not key.repeat { storm.toggle() }
     :gust(steps) => storm.try_gust((workshop.time + steps).floor_mod(workshop.night.beats.size))

@@ -17,8 +17,17 @@ const at_rest = Spot { x: 0.0, y: 0.0 }
 
 var current: Drag? = none
 
-// Another tab may have pulled down the tower meanwhile, and then the drag does nothing more.
-live held: Drag? = if workshop.selected?.plot == @current?.tower.plot { @current } else { none }
+// Another tab may have pulled down the tower meanwhile, or other work may have kept the cut. Then
+// the drag does nothing more.
+live held: Drag? = if @current is some(drag)
+    and workshop.selected?.plot == drag.tower.plot
+    and (drag.handle == :body or workshop.trial is not none) {
+  drag
+} else {
+  none
+}
+
+fn is_stray(event: PointerEvent) -> Bool { @held is some(drag) and drag.pointer_id != event.id }
 
 // Where the carried tower would stand if it were let go.
 pub live landing: Plot? = if @current is some(drag) {
@@ -34,8 +43,9 @@ pub fn foot_of(plot: Plot) -> Spot {
 }
 
 pub fn grab(tower: Tower, handle: Handle, event: PointerEvent) {
-  if event.button != 0 { return }
+  if event.button != 0 or is_stray(event) { return }
   workshop.select(tower.plot)
+  if handle == :grip { workshop.begin_trial() }
   start = Spot { x: event.client_x, y: event.client_y }
   @current = Drag { tower, handle, pointer_id: event.id, start }
 }
@@ -43,7 +53,7 @@ pub fn grab(tower: Tower, handle: Handle, event: PointerEvent) {
 // The event has to be the whole picture's, since its width gives the scale.
 pub fn follow(event: PointerEvent) {
   drag = @held else return
-  if drag.pointer_id != event.id { return }
+  if is_stray(event) { return }
   scale = projection.width / event.width
   offset = Spot {
     x: (event.client_x - drag.start.x) * scale,
@@ -60,12 +70,22 @@ pub fn follow(event: PointerEvent) {
 }
 
 pub fn release(event: PointerEvent) {
-  if @held is some(drag) {
-    if drag.pointer_id != event.id { return }
-    if @landing is some(plot) { workshop.move_to(plot) }
-  }
-
-  cancel()
+  if is_stray(event) { return }
+  if @held?.handle == :body and @landing is some(plot) { workshop.move_to(plot) }
+  stop()
 }
 
-pub fn cancel() { @current = none }
+pub fn interrupt(event: PointerEvent) {
+  if not is_stray(event) { abandon() }
+}
+
+// A carried tower goes back, but a pipe keeps its cut.
+pub fn stop() {
+  workshop.keep_trial()
+  @current = none
+}
+
+pub fn abandon() {
+  workshop.drop_trial()
+  @current = none
+}

@@ -14,7 +14,7 @@ import ../rules/reading
 const new_pipe_note = 67
 
 live saved_number = storage.slot<NightNumber>("night", 1)
-live saved = storage.slot("logbook", Logbook(), on.outside_change: finish_cutting())
+live saved = storage.slot("logbook", Logbook(), on.outside_change: @being_cut = none)
 
 // Each tab can be on its own night, so the saved number is only where a visit begins.
 pub var number: NightNumber = @saved_number.value
@@ -32,13 +32,23 @@ var trails = Map<NightNumber, Trail>()
 // Finding a note takes several cuts, which are undone together. This is the tower that's being cut.
 var being_cut: Plot? = none
 
+// While its length is dragged, the selected pipe is shown and heard at this cut. That's neither
+// saved nor a step until it's kept, and any other work on the towers keeps it first.
+pub var trial: Cut? = none
+
 pub live progress = @saved.value
 pub live night = calendar.night_for(@number)
-pub live headland = @night.build(@progress.plan(@number))
+live built = @night.build(@progress.plan(@number))
+
+pub live headland = if @trial is some(cut) {
+  @night.build(@built.towers.map(it => if it.plot == @selected_plot { recut(it, cut) } else { it }))
+} else {
+  @built
+}
 
 // If another tab has changed tonight's towers since, going back would erase its work.
 pub live history = match @trails.get(@number) {
-  some(trail) if trail.towers == @headland.towers => trail.history
+  some(trail) if trail.towers == @built.towers => trail.history
   else => History.new()
 }
 
@@ -70,13 +80,16 @@ table explain(refusal: Refusal) -> Str {
 }
 
 pub fn open(number: NightNumber) {
-  (@number, @time, @selected_plot) = (number, 0, none)
+  select(none)
+  (@number, @time) = (number, 0)
   @saved_number.set(number)
-  finish_cutting()
 }
 
 // The next cut will be a step of its own.
-pub fn finish_cutting() { @being_cut = none }
+pub fn finish_cutting() {
+  keep_trial()
+  @being_cut = none
+}
 
 pub fn award(stars: Stars) {
   tonight = @number
@@ -100,18 +113,20 @@ fn save(towers: List<Tower>, history: History) -> ignorable Bool {
 }
 
 pub fn step_back() {
+  keep_trial()
   var towers = copy @headland.towers, steps = copy @history
   if steps.undo(edit towers) { save(towers, steps) }
 }
 
 pub fn step_forward() {
+  keep_trial()
   var towers = copy @headland.towers, steps = copy @history
   if steps.redo(edit towers) { save(towers, steps) }
 }
 
 pub fn select(plot: Plot?) {
-  @selected_plot = plot
   finish_cutting()
+  @selected_plot = plot
 }
 
 pub fn pick_gust(time: Int) {
@@ -121,6 +136,7 @@ pub fn pick_gust(time: Int) {
 
 // Makes a change that can be undone. If it's refused, this says why and returns false.
 fn change(make_change: fn(edit Headland) fails Refusal, cuts: Plot? = none) -> ignorable Bool {
+  keep_trial()
   var changed = copy @headland
   make_change(edit changed) catch refusal {
     toasts.show(explain(refusal), kind: :warning)
@@ -148,10 +164,33 @@ fn rebuild(alter: fn(Tower) -> Tower) {
   if change(it => it.rebuild(tower.plot, altered)) { @selected_plot = altered.plot }
 }
 
+fn recut(tower: Tower, cut: Cut) -> Tower { Tower { ..tower, pipe: Pipe { ..tower.pipe, cut } } }
+
 pub fn cut_to(cut: Cut) {
   tower = @selected else return
-  recut = Tower { ..tower, pipe: Pipe { ..tower.pipe, cut } }
-  change(it => it.rebuild(tower.plot, recut), cuts: tower.plot)
+  altered = recut(tower, cut)
+  if @trial is none {
+    change(it => it.rebuild(tower.plot, altered), cuts: tower.plot)
+  } else if @trial != cut {
+    @trial = cut
+    @change_count += 1
+  }
+}
+
+pub fn begin_trial() { @trial = @selected?.pipe.cut }
+
+pub fn keep_trial() {
+  cut = @trial.take() else return
+  changes_so_far = @change_count
+  cut_to(cut)
+
+  // This cut was counted, and so heard, when it was tried.
+  @change_count = changes_so_far
+}
+
+pub fn drop_trial() {
+  if @headland != @built { @change_count += 1 }
+  @trial = none
 }
 
 pub fn lengthen(marks: Int) {
@@ -183,7 +222,7 @@ pub fn pull_down() {
 }
 
 pub fn replace_all(plan: [Tower]) -> ignorable Bool {
-  built = @night.build(plan)
-  @selected_plot = none
-  change(it => it = copy built)
+  planned = @night.build(plan)
+  select(none)
+  change(it => it = copy planned)
 }
