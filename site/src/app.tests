@@ -1,5 +1,5 @@
 import test_tabs { css, open_tab }
-import ./helpers { Ear, go_to, raise, towers }
+import ./helpers { Ear, go_to, raise, towers, turf }
 import ./sound/speaker { Speaker }
 
 with test_tabs, Speaker = Ear {}
@@ -30,7 +30,7 @@ test "on a phone nothing spills over, and the score scrolls to the chosen gust" 
   tab = open_tab("/")
   tab.resize(360, 740)
   go_to(tab, "Drunken Sailor")
-  tab.tap("Turf, column 6, row 1")
+  tab.tap(turf(6, 1))
   tab.press("left")
   last = tab.bounding_box(css("#gust-20"))
   expect last.x + last.width <= 360.0 and not tab.overflows_horizontally(css("html"))

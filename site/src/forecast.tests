@@ -1,5 +1,5 @@
 import test_tabs { css, open_tab }
-import ./helpers { Ear, go_to, raise, raise_for }
+import ./helpers { Ear, go_to, raise, raise_for, turf }
 import ./sound/speaker { Speaker }
 
 with test_tabs, Speaker = Ear {}
@@ -23,10 +23,19 @@ test "picking a gust swings the wakes round, and new towers face it" {
   tab.click(css("#gust-6"))
   expect tab.texts(css(".vane p > *")) == ["18 knots from the west", "Gust 6 wants D4"]
   expect tab.attribute(css(".needle"), "style") is some(style) and style.contains("270deg")
-  expect tab.texts("Turf, column 4, row 3") == ["9"]
-    and tab.texts("Turf, column 4, row 2") == ["18"]
+  expect tab.texts(turf(4, 3)) == ["9"] and tab.texts(turf(4, 2)) == ["18"]
   raise(tab, 1, 2)
   expect tab.is_visible("G4 flute facing west, column 1, row 2")
+}
+
+test "a screen reader is told each plot's wind in the chosen gust" {
+  tab = open_tab("/")
+  raise(tab, 3, 3)
+  expect tab.name_of(turf(5, 1)) == "Turf, column 5, row 1, 6 knots, sheltered"
+  expect tab.name_of(turf(4, 3)) == "Turf, column 4, row 3, 12 knots"
+  tab.click(css("#gust-2"))
+  expect tab.name_of(turf(5, 1)) == "Turf, column 5, row 1, 13 knots"
+  expect tab.name_of(turf(4, 3)) == "Turf, column 4, row 3, 6 knots, sheltered"
 }
 
 test "the report traces a gust to every mouth" {
@@ -71,5 +80,5 @@ test "crags are drawn where they stand, and shelter the plots behind them" {
   tab.click(css("#gust-11"))
   expect tab.count(css(".crag")) == 2
   expect tab.count(css(".crag[transform='translate(656.0 222.0)']")) == 1
-  expect tab.texts("Turf, column 6, row 1") == ["17"] and tab.count(css(".turf.sheltered")) == 3
+  expect tab.texts(turf(6, 1)) == ["17"] and tab.count(css(".turf.sheltered")) == 3
 }

@@ -11,10 +11,14 @@ pub Ear is Speaker {
   fn set_muted(self, _is_muted: Bool) {}
 }
 
-// Columns and rows count from 1, as they do on the page. This uses the keyboard, since a tall tower
-// may cover the middle of the plot behind it.
+// An empty plot. Columns and rows count from 1, as they do on the page.
+pub fn turf(column: Int, row: Int) -> Text {
+  css("[aria-label^='Turf, column {column}, row {row}']")
+}
+
+// This uses the keyboard, since a tall tower may cover the middle of the plot behind it.
 pub fn raise(tab: BrowserTab, column: Int, row: Int) {
-  tab.press_in("Turf, column {column}, row {row}", "enter")
+  tab.press_in(turf(column, row), "enter")
 }
 
 // The base note of each tower, from the back row to the front.

@@ -1,5 +1,5 @@
 import test_tabs { css, open_blank_tab, open_tab, wait }
-import ./helpers { Ear, build_three_blind_mice, go_to, play_storm, raise, raise_for, towers }
+import ./helpers { Ear, build_three_blind_mice, go_to, play_storm, raise, raise_for, towers, turf }
 import ./sound/speaker { Speaker }
 
 with test_tabs, Speaker = Ear {}
@@ -74,7 +74,7 @@ test "a tab that hasn't yet heard of another's tower doesn't erase it" {
   raise(tab, 3, 3)
   tower = `{"plot":{"column":1,"row":2},"pipe":{"kind":"flute","cut":14},"mouth":"south"}`
   tab.store(:local, "logbook", `{"plans":[[1,[` + tower + `]]],"stars":[]}`, is_heard: false)
-  tab.click(each("Turf, column 5, row 3", "Longer", "Undo", "Clear the headland"))
+  tab.click(each(turf(5, 3), "Longer", "Undo", "Clear the headland"))
   expect towers(tab) == ["C4"] and tab.is_disabled("Undo")
   expect tab.has_text(css(".toast"), "Another tab had changed these towers")
   raise(tab, 5, 3)

@@ -93,7 +93,7 @@ fn make_detour(tab: BrowserTab, detour: Detour) {
     :same_night => go_to(tab, "Three Blind Mice")
     :other_night | :undo_elsewhere => {
       go_to(tab, "Frère Jacques")
-      tab.press_in(css("[aria-label$='column 4, row 4']"), "enter")
+      tab.press_in(css("[aria-label*='column 4, row 4']"), "enter")
       tab.press("e")
       if detour == :undo_elsewhere { tab.click("Undo") }
       go_to(tab, "Three Blind Mice")
@@ -101,7 +101,7 @@ fn make_detour(tab: BrowserTab, detour: Detour) {
     :storm => play_storm(tab)
     :tab_builds => {
       other = open_tab("/?night=3")
-      other.press_in(css("[aria-label$='column 4, row 4']"), "enter")
+      other.press_in(css("[aria-label*='column 4, row 4']"), "enter")
       other.press("e")
       other.close()
     }
