@@ -38,6 +38,26 @@ test "a screen reader is told each plot's wind in the chosen gust" {
   expect tab.name_of(turf(4, 3)) == "Turf, column 4, row 3, 6 knots, sheltered"
 }
 
+test "whatever an empty plot shows, its label says" {
+  // Both nights have crags, and the second has plots in several wakes at once.
+  (address, gusts) =
+    each(("/?night=4", [1, 11]), ("/?night=6&towers=ecatgebatgedatgeaatg", [5, 11]))
+  tab = open_tab(address)
+  for gust in gusts {
+    tab.click(css("#gust-{gust}"))
+    expect tab.count(css(".turf.sheltered:has(text)")) > 0
+    for row in 1..=4 {
+      for column in 1..=6 {
+        [knots] = tab.texts(turf(column, row)) else continue
+        is_dark = tab.attribute(turf(column, row), "class")?.contains("sheltered") == true
+        wind = if knots == "1" { "1 knot" } else { "{knots} knots" }
+        shelter = if is_dark { ", sheltered" } else { "" }
+        expect tab.name_of(turf(column, row)) == "Turf, column {column}, row {row}, {wind}{shelter}"
+      }
+    }
+  }
+}
+
 test "the report traces a gust to every mouth" {
   tab = open_tab("/")
   expect tab.is_visible("Raise a tower, and its wind will be traced here.")
