@@ -21,7 +21,7 @@ test "a dragged tower lands where its foot is, in one step" {
   tab = holding_a_tower()
   tab.point_at(field, 482.0, 306.0)
   tab.point_at(field, 622.0, 244.0)
-  expect tab.name_of(css(".turf.landing")) == "Turf, column 5, row 2"
+  expect tab.name_of(css(".turf.landing")) == "Turf, column 5, row 2, 12 knots"
   tab.pointer_up()
   expect tab.is_visible("G4 flute facing south-west, column 5, row 2") and towers(tab).size == 2
   tab.press("ctrl+z")
@@ -58,7 +58,7 @@ test "a touch that's interrupted moves nothing" {
   raise(tab, 3, 3)
   tab.finger_down(field, 376.0, 306.0)
   tab.finger_move(field, 482.0, 306.0)
-  expect tab.name_of(css(".turf.landing")) == "Turf, column 4, row 3"
+  expect tab.name_of(css(".turf.landing")) == "Turf, column 4, row 3, 12 knots"
   tab.cancel_touch()
   expect tab.is_visible(unmoved) and tab.count(css(".landing")) == 0
 }

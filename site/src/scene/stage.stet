@@ -49,7 +49,13 @@ view Turf(plot: Plot) {
   live gust = workshop.beat.gust
   live knots = wind.after_shelter(workshop.headland, plot, @gust)
   live tower = workshop.headland.tower_at(plot)
-  live contents = @tower.map(it => "{it.pipe.title()} facing {it.mouth.title}") else "Turf"
+  live is_sheltered = @knots < @gust.knots
+  live label = if @tower is some(tower) {
+    "{tower.pipe.title()} facing {tower.mouth.title}, {plot.name()}"
+  } else {
+    "Turf, {plot.name()}, {@knots.with_noun("knot", "knots")}"
+      + if @is_sheltered { ", sheltered" } else { "" }
+  }
 
   fn choose() {
     if @tower is none { workshop.raise(plot) } else { workshop.select(plot) }
@@ -57,13 +63,13 @@ view Turf(plot: Plot) {
 
   <g
     class="turf"
-    class.sheltered={@knots < @gust.knots}
+    class.sheltered={@is_sheltered}
     class.selected={workshop.selected?.plot == plot}
     class.landing={dragging.landing == plot}
     transform={placed(plot)}
     role="button"
     tabindex="0"
-    aria-label="{@contents}, {plot.name()}"
+    aria-label={@label}
     on.click={choose()}
     on.keydown.enter={choose()}
     on.keydown.space.prevent={choose()}
