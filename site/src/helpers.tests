@@ -17,9 +17,7 @@ pub fn turf(column: Int, row: Int) -> Text {
 }
 
 // This uses the keyboard, since a tall tower may cover the middle of the plot behind it.
-pub fn raise(tab: BrowserTab, column: Int, row: Int) {
-  tab.press_in(turf(column, row), "enter")
-}
+pub fn raise(tab: BrowserTab, column: Int, row: Int) { tab.press_in(turf(column, row), "enter") }
 
 // The base note of each tower, from the back row to the front.
 pub fn towers(tab: BrowserTab) -> List<Text> { tab.texts(css(".base-note")) }

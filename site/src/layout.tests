@@ -1,6 +1,6 @@
 // What has to be on the screen together, and what must never be covered.
 import test_tabs { BoundingBox, BrowserTab, css, open_blank_tab }
-import ./helpers { Ear }
+import ./helpers { Ear, play_storm }
 import ./sound/speaker { Speaker }
 
 with test_tabs, Speaker = Ear {}
@@ -49,4 +49,46 @@ test "a phone shows a selected tower with its length slider and its whole mouth 
   select(tab, 5, 1)
   expect tab.count(css(".dial button")) == 8
   expect_on_screen(tab, 390.0, 800.0, tuning_parts)
+}
+
+test "in any window, the caption is clear of the tallest towers, front and back" {
+  set_time_limit(120s)
+
+  // All eight are sounding, so each has its glow and its note too.
+  tab = open_at(1280, 800, "/?night=8&towers=bactecacteeactefactebdctecdcteedctefdcte")
+  expect tab.count(css(".sound")) == 8
+  for (width, height) in [
+    (320, 568), (390, 800), (599, 900), (600, 900), (568, 320), (640, 360), (844, 390), (768, 1024),
+    (960, 600), (1366, 768), (1920, 1080),
+  ] {
+    tab.resize(width, height)
+    for column in [2, 6] {
+      select(tab, column, 1)
+      expect_caption_is_clear(tab)
+    }
+  }
+}
+
+const nine_howlers = "/?night=6&towers=caaahebaahfaabheaachbbadhfbaehfcafhfdaghcbahh"
+
+test "on a phone, a tower can be tuned in sight of it, however long the score has grown" {
+  tab = open_at(390, 800, nine_howlers)
+  select(tab, 3, 1)
+  play_storm(tab)
+  expect_on_screen(tab, 390.0, 800.0, tuning_parts + [".storm", ".vane"])
+  tab.tap("Face east")
+  tab.tap("Longer")
+  expect tab.is_visible("C♯5 flute facing east, column 3, row 1")
+  expect_on_screen(tab, 390.0, 800.0, tuning_parts)
+  expect not tab.overflows_horizontally(css("html"))
+}
+
+test "the length slider and the mouth dial are there just once, as a window is resized" {
+  tab = open_at(390, 800, four_tall_flutes)
+  select(tab, 5, 1)
+  for width in [599, 600, 1280, 390] {
+    tab.resize(width, 800)
+    expect tab.count(css("[type=range]")) == 1 and tab.count(css(".dial")) == 1
+    expect tab.is_visible("Pull down") and tab.is_visible("Horn")
+  }
 }
