@@ -1,4 +1,4 @@
-.stage { position: relative; align-content: end; background: #0a1228; overflow: clip; border-radius: 14px; user-select: none }
+.stage { --zoom: 1; position: relative; align-content: end; background: #0a1228; overflow: clip; border-radius: 14px; user-select: none }
 .layers { position: relative }
 .field { position: absolute; inset: 0; width: 100%; will-change: transform; touch-action: none }
 
@@ -23,7 +23,8 @@
 
 /* A phone leaves out the mainland, so that the plots are large enough for a finger. */
 @media (width < 600px) {
-  .layers { width: 130%; margin-left: -12% }
+  .stage { --zoom: 1.3 }
+  .layers { width: calc(100% * var(--zoom)); margin-left: -12% }
   .turf text { font-size: 20px }
 }
 
