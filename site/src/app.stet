@@ -1,7 +1,7 @@
 import widgets/dialog
 import widgets/toasts
 import widgets/tooltips
-import ./panels/bench { Bench }
+import ./panels/bench { Bench, Tuner }
 import ./panels/masthead { Masthead }
 import ./panels/report { Report }
 import ./panels/sheet { Sheet }
@@ -19,6 +19,7 @@ view Page() {
     <Masthead/>
     <main>
       <Stage/>
+      <Tuner/>
       <Sheet/>
       <Bench/>
       <Report/>

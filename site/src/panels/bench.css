@@ -1,13 +1,10 @@
-aside {
-  display: flex;
-  flex-direction: column;
-  gap: 10px;
-  padding: 14px 16px 8px;
-  border: 1px solid var(--edge);
-  border-radius: 14px;
-  background: var(--panel);
-  outline: none;
-}
+aside, .tuner { border: 1px solid var(--edge); border-radius: 14px; background: var(--panel) }
+aside { display: flex; flex-direction: column; gap: 10px; padding: 14px 16px 8px; outline: none }
+
+.tuner { display: grid; grid-template-columns: auto minmax(0, 1fr); gap: 0 12px; padding: 6px 10px }
+.tuner .dial { grid-row: span 2 }
+.tuner .cutting { align-self: start }
+.title { align-self: end }
 
 .advice {
   padding-bottom: 10px;
@@ -19,7 +16,7 @@ aside {
 footer, header, .caption { display: flex; align-items: center; justify-content: space-between }
 footer { margin-top: auto; font-size: 0.87rem; color: var(--muted-foreground) }
 footer span { margin-right: auto }
-h2 { font-size: 1.3rem; line-height: 1.1; color: var(--song) }
+h2, .title { font-size: 1.3rem; line-height: 1.1; color: var(--song) }
 hgroup { display: grid; gap: 0 }
 
 .steps { display: grid; gap: 14px; margin: 6px 0; padding-left: 1.4rem; color: #b4c0d8 }
@@ -34,7 +31,7 @@ hgroup { display: grid; gap: 0 }
 .cutting .caption { grid-column: 1 / -1 }
 .cutting input { width: 100% }
 
-.fittings { display: grid; grid-template-columns: auto 1fr; align-items: center; gap: 14px }
+.fittings { display: flex; align-items: center; gap: 14px }
 
 .dial { display: grid; place-items: center; width: 124px; height: 124px; border-radius: 50%; background: var(--well) }
 .dial > * { grid-area: 1 / 1; font-size: 0.78rem; color: var(--muted-foreground) }
@@ -51,7 +48,7 @@ hgroup { display: grid; gap: 0 }
 .dial button:hover { background: var(--edge) }
 .dial button[aria-pressed="true"] { background: var(--song); color: var(--well) }
 
-.kinds { display: grid; gap: 6px }
+.kinds { display: grid; flex: 1; gap: 6px }
 .kinds button {
   display: flex;
   align-items: baseline;

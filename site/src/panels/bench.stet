@@ -9,6 +9,28 @@ import ../rules/wind
 import ../state/workshop
 import ./tool { Tool }
 
+// A phone has no room for the whole workbench near the picture, so its tuner stands apart.
+const phone = "(width < 600px)"
+
+var is_phone = Window.matches_media(phone)
+
+task follow_width {
+  loop {
+    await Window.wait_for(["resize"])
+    @is_phone = Window.matches_media(phone)
+  }
+}
+
+pub view Tuner() {
+  if @is_phone and workshop.selected is some(tower) {
+    <section class="tuner" aria-label="Tuner">
+      <MouthDial mouth={tower.mouth}/>
+      <b class="title">{tower.pipe.title()}</b>
+      <Length fitted={tower.pipe}/>
+    </section>
+  }
+}
+
 pub view Bench() {
   <aside aria-label="Workbench" tabindex="-1">
     <p class="advice">{workshop.night.advice}</p>
@@ -84,9 +106,9 @@ view TowerControls(tower: Tower) {
         "Pull down"
       </button>
     </header>
-    <Length fitted={tower.pipe}/>
+    if not @is_phone { <Length fitted={tower.pipe}/> }
     <div class="fittings">
-      <MouthDial mouth={tower.mouth}/>
+      if not @is_phone { <MouthDial mouth={tower.mouth}/> }
       <Kinds chosen={tower.pipe.kind}/>
     </div>
     <Gauge tower={tower}/>
