@@ -92,3 +92,13 @@ test "the length slider and the mouth dial are there just once, as a window is r
     expect tab.is_visible("Pull down") and tab.is_visible("Horn")
   }
 }
+
+const laptop_parts: List<Str> = [".stage", "aside", "aside footer", ".sheet", ".names span"]
+
+test "a small laptop shows the picture, the workbench and a score with two lines of names" {
+  tab = open_at(1366, 768, nine_howlers)
+  select(tab, 3, 1)
+  play_storm(tab)
+  expect tab.texts(css(".tally li")) == ["0 of 16 played", "16 missing", "10 howls"]
+  expect_on_screen(tab, 1366.0, 768.0, laptop_parts)
+}
