@@ -1,6 +1,12 @@
 // What has to be on the screen together, and what must never be covered.
 import test_tabs { BoundingBox, BrowserTab, css, open_blank_tab }
 import ./helpers { Ear, play_storm }
+import ./rules/calendar
+import ./rules/headland { Tower }
+import ./rules/night { Night }
+import ./rules/pipe { Pipe }
+import ./rules/plan_code
+import ./rules/wind
 import ./sound/speaker { Speaker }
 
 with test_tabs, Speaker = Ear {}
@@ -100,5 +106,33 @@ test "a small laptop shows the picture, the workbench and a score with two lines
   select(tab, 3, 1)
   play_storm(tab)
   expect tab.texts(css(".tally li")) == ["0 of 16 played", "16 missing", "10 howls"]
+  expect_on_screen(tab, 1366.0, 768.0, laptop_parts)
+}
+
+// All of the night's pipes howl in its strongest gust, on G♯, which is the widest name.
+fn noisiest_plan(night: Night) -> List<Tower> {
+  gust = night.beats.max_by(beat => beat.gust.knots)?.gust else panic("a night has gusts")
+  var plan = List<Tower>()
+  for plot in night.land.turf {
+    built = night.build(plan + [Tower { plot, pipe: Pipe.tuned(:flute, 68), mouth: gust.from }])
+    if built.towers.all(tower => wind.note(built, tower, gust) is not none) { plan = built.towers }
+  }
+
+  expect plan.size == night.par() + 2
+  plan
+}
+
+test "a small laptop fits every night's workbench above its most crowded score" {
+  set_time_limit(120s)
+
+  // The composed nights all have the ninth's advice, allowance and number of gusts.
+  number = each(1..=9)
+  plan = noisiest_plan(calendar.night_for(number))
+  tab = open_at(1366, 768, "/?night={number}&towers={plan_code.write(plan)}")
+  tab.set_frame_rate(4)
+  expect_on_screen(tab, 1366.0, 768.0, laptop_parts)
+  select(tab, plan[0].plot.column + 1, plan[0].plot.row + 1)
+  play_storm(tab)
+  expect tab.count(css(".names .howl")) >= plan.size
   expect_on_screen(tab, 1366.0, 768.0, laptop_parts)
 }
