@@ -29,3 +29,8 @@ main { display: grid; grid-template-columns: minmax(0, 1fr) 340px; gap: 12px }
   .game { padding-inline: 8px }
   main { grid-template-columns: minmax(0, 1fr) }
 }
+
+/* On a small laptop the workbench is wider and lower, which leaves room for a crowded score. */
+@media (width >= 1200px) and (height < 800px) {
+  main { grid-template-columns: minmax(0, 1fr) 380px }
+}

@@ -77,3 +77,10 @@ hgroup { display: grid; gap: 0 }
 @media (width >= 960px) {
   aside { grid-area: 1 / 2 }
 }
+
+/* On a small laptop it's no taller than the picture, which leaves room for a crowded score. */
+@media (width >= 1200px) and (height < 800px) {
+  aside { gap: 4px; padding-block: 9px 2px }
+  .advice { padding-bottom: 6px; font-size: 0.9rem; line-height: 1.25 }
+  .controls { gap: 4px }
+}

@@ -42,3 +42,10 @@ header { display: flex; flex-wrap: wrap; align-items: center; gap: 6px 12px; mar
 .missing { color: var(--missing); text-decoration: underline dashed }
 .howl { color: var(--howl); text-decoration: underline wavy }
 .outdated { --played: #62776a; --missing: #68738f; --howl: #9a6560 }
+
+/* On a small laptop, even a gust in which every pipe howls has to leave the score on the screen. */
+@media (width >= 1200px) and (height < 800px) {
+  header { margin-bottom: 4px }
+  .names { padding-top: 2px; line-height: 1.25 }
+  .names:has(> :nth-child(5)) { column-gap: 3px; font-size: 0.76rem; line-height: 1.15 }
+}
