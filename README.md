@@ -10,30 +10,6 @@ It's written in Stet, whose pages are experimental. It has been tried only in Ch
     stet prove --thorough
     stet test --thorough --scripts    # needs Chromium too
 
-## Questions for the owner
-
-The brief doesn't settle these. Each says what the page does today, and then the alternative.
-
-1. **Should a note have to come in its own gust?** It does, so a tune that's played in order but
-   one gust late is marked as missing notes and howls. The brief asks only for order.
-2. **Should the keeper's plan, or a friend's link, earn stars?** They do, and stars are never taken
-   back, so one look marks a night as won for good. They could earn none until they're changed.
-3. **Should the third star be harder on the composed nights?** On 229 of the 357, the keeper's plan
-   still earns three stars with a tower pulled down. A lower count would change published nights.
-4. **Should the gale veer and strengthen at every gust?** It does over each whole night, but 22% of
-   the changes of gust back, and 37% drop. A steadier one would change published nights too.
-5. **Should Undo outlast the page?** It's kept for each night until the page is closed or reloaded,
-   or another tab changes that night's towers. After that, towers that were cleared or replaced are
-   gone, and clearing doesn't ask first. The replaced plan could be saved.
-6. **Should saves be harder to lose?** A browser that's killed can lose its last minute of them, and
-   one bad value in the saved text sets the whole logbook aside. A record for each night would
-   limit both, but people's saves would have to be moved.
-7. **Should a link be checked for being whole?** One that's cut off just between two towers opens
-   with the earlier ones, and a wrong letter may give another fair plan. New links could have a
-   check letter.
-8. **Should the list show all 365 nights?** It shows at least nine, and one past the furthest that's
-   been built on or played, or is open. None is locked, and `?night=200` opens any.
-
 ## How to play
 
 1. Pick a gust in the forecast, to see its wind and the note that it wants.
@@ -93,13 +69,15 @@ These are **only tested**.
   has a fingerprint of each one's title, map, forecast, tune, tempo, pipes and keeper's plan. If
   that test fails, mend the code and leave the file. An old link and an old save are opened too.
 - All that the page shows and does, including dragging, keys, undo, saving, two tabs and whole links,
-  and that the sheet shows the same storm that the synthesizer was given.
+  and that the sheet shows the same storm that the synthesizer was given. What fits on a screen is
+  measured in Chromium, and other fonts may take more room.
 - **The synthesizer.** site/test/listen.mjs presses the built page's buttons in Chromium, and records
   its sound offline. It checks the notes of sample nights and of each kind's lowest and highest
   pipe, to 5 cents, or 10 for a howl, and one tune's starts and ends, to a tenth of a second. It
   also checks the chimes, the voices, the wind and stopping, that two crowded headlands don't clip,
   and that a muted page is wholly silent. site/test/cut_off.mjs checks that a sound which is cut
-  off leaves nothing running. No test uses a real audio device, and nobody has yet judged the sound
+  off leaves nothing running. site/test/halted.mjs checks that the first sound after a halt is just
+  what a new page would play. No test uses a real audio device, and nobody has yet judged the sound
   by ear.
 
 These are **checked at run time**.
@@ -115,10 +93,40 @@ These are **checked at run time**.
 
 - A note counts only in its own gust. The right pitch at another time is a howl, and so is a second
   pipe on the right note.
+- Stars judge the towers that stand, even if they came from the keeper's plan or a link, and are
+  never taken back.
+- No published night changes. So the keeper's count stays, though most composed nights can be won
+  with a tower fewer. The gales stay too: each veers and strengthens over its whole night, but may
+  back or drop from one gust to the next.
+- The list of nights grows with the player. It shows at least nine, and one past the furthest that's
+  been built on or played, or is open. None is locked, and `?night=200` opens any.
 - Wind is in whole knots, rounded down, and "passes its threshold" means strictly above it.
 - A run of cuts to one pipe is undone as one step. It ends at any other change, at a storm, or when
   a tower is picked or let go.
 - A change that's made to towers which another tab has since replaced is refused, with a notice.
+- A drag of a tower, its grip or the length slider is saved only when it's let go. Escape, or a
+  touch that the browser interrupts, abandons it, and leaves the towers, Undo and Redo as they were.
+  At any other of the game's keys, a carried tower goes back, but a pipe keeps its cut.
+- If the browser halts the page's audio, the next sound that's asked for starts it again, and is
+  heard from its start with nothing left over. A muted page stays silent.
+- The game's keys work whenever the night list is closed. Enter, Space or Down opens it, and then
+  typing only searches it, by a night's number.
+- A screen reader is told each empty plot's knots in the chosen gust, and whether it's sheltered.
+- The wind's caption and compass never overlap a standing tower or its grip. At 390 by 800, a
+  selected tower, its length slider and its mouth dial are on the screen together. At 1366 by 768,
+  so are the picture, the workbench and the whole score.
+
+## What can be lost
+
+- **A reload** loses Undo and Redo, and the last storm's marks. Undo is kept for each night until
+  the page is reloaded or closed, or another tab changes that night's towers. Clear doesn't ask
+  first, so after that, towers that were cleared or replaced are gone for good.
+- **A killed browser** can lose its last minute of towers and stars.
+- **A damaged logbook** loses every night's towers and stars. It's one record, so one bad value sets
+  the whole of it aside. Its text is kept, but the page recovers nothing from it.
+- **A cut-off link** loses its later towers. Links have no check letter, so one that ends just
+  between two towers opens with the earlier ones, with no warning, and a wrong letter may give
+  another fair plan. One that ends within a tower is refused.
 
 ## The code
 
