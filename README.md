@@ -19,7 +19,40 @@ It's written in Stet, whose pages are experimental. It has been tried only in Ch
 Every note earns one star, no howls a second, and using no more towers than the lighthouse keeper a
 third. Eight nights have well-known tunes, and the page composes the rest of a year's. Your towers
 and stars are kept in the browser, and a link carries a night's towers to a friend. The book button
-has the exact rules and the keys, and the light bulb shows the keeper's answer.
+has the exact rules and the keys, and the light bulb shows the keeper's whole plan.
+
+## Asking the keeper
+
+If you're stuck, press "Ask the keeper", or K, for one step from the towers that stand. It costs no
+stars, and only a storm awards them.
+
+*Faults* are the whole night's missing notes plus its howls. A tower is *his* if it matches one in
+his plan by plot, pipe and mouth, and he never changes one of those. He takes the first of these that
+applies.
+
+1. If the towers would earn three stars, he only says to let the storm in.
+2. If his whole plan stands, he pulls down the newest other tower.
+3. He picks the single change that leaves the fewest faults: pulling a tower down, turning it,
+   cutting it, swapping its kind, moving it, or raising one. It has to lower the faults, though
+   pulling down may leave them equal. Ties go by that order, and then to the older tower. The same
+   towers always get the same step.
+4. He lends the first tower of his plan that doesn't stand. It replaces any tower on its plot, or
+   else, if no pipes are left, the newest that isn't his. Things may get worse first.
+
+A raised or lent tower is the newest, and a changed one keeps its age.
+
+- **The first ask is a nudge.** He names, marks and selects the tower to look at, or names and marks
+  the plot for a raised or lent one. He picks the first gust whose faults the step would lessen, if
+  there is one.
+- **Asking again tells the whole step,** marks any plot that a tower would move to, and gives the
+  missing notes and howls before and after. "Do it" makes and saves that step, as one Undo step of
+  its own, and selects the changed or new tower.
+- Asking stops a storm or the tune, and leaves the towers, Undo and Redo alone.
+- The advice goes when the towers change, here or in another tab, when another night opens, or at
+  its button or Escape. Picking a gust or a tower, or playing a storm, keeps it.
+- He answers within a second, by keyboard too, and a screen reader is told what he says.
+- The advice covers no tower or plot. At 1366 by 768, the picture, the workbench and the whole score
+  fit with it. At 390 by 800, it's on the screen with the picture.
 
 ## The rules that it keeps
 
