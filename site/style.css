@@ -7,6 +7,7 @@
   --font-size: 15px;
   --song: #ffd782;
   --howl: #ff8178;
+  --chalk: #7fe3ff;
   --panel: #131d33;
   --well: #0c1425;
   --edge: #293859;

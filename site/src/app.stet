@@ -1,6 +1,7 @@
 import widgets/dialog
 import widgets/toasts
 import widgets/tooltips
+import ./panels/advice { AdviceCard }
 import ./panels/bench { Bench, Tuner }
 import ./panels/masthead { Masthead }
 import ./panels/report { Report }
@@ -18,7 +19,7 @@ view Page() {
   <div class="game dark" on.keydown={commands.press(event)}>
     <Masthead/>
     <main>
-      <Stage/>
+      <Stage><AdviceCard/></Stage>
       <Tuner/>
       <Sheet/>
       <Bench/>

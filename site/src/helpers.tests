@@ -39,6 +39,13 @@ pub fn play_storm(tab: BrowserTab) {
   wait(20s)
 }
 
+pub fn ask_twice(tab: BrowserTab) {
+  for _ in 0..2 { tab.click("Ask the keeper") }
+}
+
+// What the keeper is saying, a paragraph at a time.
+pub fn advice(tab: BrowserTab) -> List<Text> { tab.texts(css(".keeper [role=status] p")) }
+
 pub fn go_to(tab: BrowserTab, title: Str) {
   tab.click(css("#nights"))
   tab.click(css("[role=option]", showing: title))

@@ -9,6 +9,7 @@ import ../state/commands
 import ../state/sharing
 import ../state/storm
 import ../state/workshop
+import ./advice { AskButton }
 import ./handbook { Handbook }
 import ./tool { Tool }
 import ./verdict { StarRow }
@@ -20,6 +21,7 @@ pub view Masthead() {
     <h1>"Pipes on the Headland"</h1>
     <NightPicker/>
     <div class="tools">
+      <AskButton/>
       <Tool label="Copy a link to these towers" on.click={sharing.copy_link()}>
         <Icon name={icons.link}/>
       </Tool>

@@ -38,6 +38,15 @@ pub fn Step.new_tower(self) -> Tower? {
 
 pub fn Step.adds_a_tower(self) -> Bool { self is :raise(_) | :lend(_, _) }
 
+// Where to look: at the tower that's changed, or at the plot for one that's added.
+pub fn Step.plot(self) -> Plot {
+  match self {
+    :pull_down(tower) | :turn(tower, _) | :cut(tower, _) | :swap(tower, _) | :move(tower, _) =>
+      tower.plot
+    :raise(tower) | :lend(tower, _) => tower.plot
+  }
+}
+
 // A raised or lent tower is the newest, and a changed one keeps its age.
 pub fn Step.make(self, edit headland: Headland) {
   if not @adds_a_tower() and @old_tower() is some(before) and @new_tower() is some(after) {

@@ -12,6 +12,10 @@
 .turf.selected rect { stroke: var(--song); stroke-width: 3 }
 .turf:is(:focus-visible, .landing) rect { stroke: white; stroke-width: 4 }
 
+/* The keeper's ring is dashed where a tower would move to. */
+.chalk { fill: #7fe3ff26; stroke: var(--chalk); stroke-width: 6; pointer-events: none }
+.destination { stroke-dasharray: 16 11 }
+
 .catchment { fill: #ffe6ae; pointer-events: none }
 .crag { pointer-events: none }
 .tower { cursor: grab }

@@ -3,6 +3,7 @@ import ../rules/compass { Point }
 import ../rules/land { Plot }
 import ../rules/reading { Reading }
 import ../rules/wind
+import ../state/asking
 import ../state/dragging
 import ../state/storm
 import ../state/workshop
@@ -13,7 +14,8 @@ import ./weather { Weather }
 
 fn placed(plot: Plot) -> Text { "translate({projection.center(plot).text()})" }
 
-pub view Stage() {
+// `children` goes at the foot of the picture.
+pub view Stage(children: view()) {
   live ground = workshop.night.land
 
   <div class="stage" class.stormy={storm.is_blowing}>
@@ -42,6 +44,7 @@ pub view Stage() {
       </svg>
     </div>
     <Weather/>
+    children()
   </div>
 }
 
@@ -76,6 +79,8 @@ view Turf(plot: Plot) {
   >
     <g transform={flat}>
       <rect x="-46" y="-45" width="92" height="90" rx="14"/>
+      if asking.marked == plot { <circle class="chalk" r="52"/> }
+      if asking.destination == plot { <circle class="chalk destination" r="52"/> }
       if @tower is some(tower) {
         <Catchment mouth={tower.mouth}/>
       } else {

@@ -1,12 +1,14 @@
 // The keyboard's shortcuts.
 import widgets/shortcuts { Command }
 import ../rules/compass { Point }
+import ./asking
 import ./dragging
 import ./storm
 import ./workshop
 
 pub type Action =
   | play
+  | ask
   | gust(Int)
   | lengthen(Int)
   | turn(Int)
@@ -18,6 +20,7 @@ pub type Action =
 
 pub const all: List<Command<Action>> = [
   Command { id: :play, label: "Start or stop the storm", keys: "p" },
+  Command { id: :ask, label: "Ask the keeper", keys: "k" },
   Command { id: :gust(-1), label: "Earlier gust", keys: "left" },
   Command { id: :gust(1), label: "Later gust", keys: "right" },
   Command { id: :lengthen(1), label: "Longer pipe", keys: "r" },
@@ -42,6 +45,7 @@ pub fn press(key: KeyEvent) -> ignorable Bool {
   if chosen == :let_go { dragging.abandon() } else { dragging.stop() }
   match chosen {
     :play => if not key.repeat { storm.toggle() }
+    :ask => if not key.repeat { asking.ask() }
     :gust(steps) => storm.try_gust((workshop.time + steps).floor_mod(workshop.night.beats.size))
     :lengthen(marks) => workshop.lengthen(marks)
     :turn(steps) => workshop.turn(steps)

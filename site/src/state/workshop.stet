@@ -10,6 +10,7 @@ import ../rules/logbook { Logbook }
 import ../rules/night { Stars }
 import ../rules/pipe { Cut, Kind, Pipe }
 import ../rules/reading
+import ../rules/step { Step }
 
 const new_pipe_note = 67
 
@@ -38,7 +39,7 @@ pub var trial: Cut? = none
 
 pub live progress = @saved.value
 pub live night = calendar.night_for(@number)
-live built = @night.build(@progress.plan(@number))
+pub live built = @night.build(@progress.plan(@number))
 
 pub live headland = if @trial is some(cut) {
   @night.build(@built.towers.map(it => if it.plot == @selected_plot { recut(it, cut) } else { it }))
@@ -219,6 +220,10 @@ pub fn move_toward(point: Point) {
 pub fn pull_down() {
   tower = @selected else return
   change(it => it.pull_down(tower.plot))
+}
+
+pub fn take_step(step: Step) {
+  if change(it => step.make(edit it)) { @selected_plot = step.new_tower()?.plot else step.plot() }
 }
 
 pub fn replace_all(plan: [Tower]) -> ignorable Bool {

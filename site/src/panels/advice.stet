@@ -1,0 +1,99 @@
+// What the keeper says when he's asked for a step.
+import icons { Icon }
+import ../rules/headland { Tower }
+import ../rules/keeper { Advice, Counts }
+import ../rules/pipe { Pipe }
+import ../rules/pitch
+import ../rules/step { Step }
+import ../state/asking
+
+fn the(tower: Tower) -> Text { "the {tower.pipe.title()} at {tower.plot.name()}" }
+
+fn one(fitted: Pipe) -> Text {
+  title = fitted.title()
+  if title[0] is 'A' | 'E' | 'F' { "an {title}" } else { "a {title}" }
+}
+
+fn in_full(tower: Tower) -> Text {
+  "{one(tower.pipe)} facing {tower.mouth.title} at {tower.plot.name()}"
+}
+
+fn nudge(advice: Advice) -> Text {
+  sight = match advice.step {
+    :lend(tower, some(replaced)) if replaced.plot == tower.plot => "the plot at {tower.plot.name()}"
+    :raise(tower) | :lend(tower, _) => "the empty plot at {tower.plot.name()}"
+    :pull_down(tower) | :turn(tower, _) | :cut(tower, _) | :swap(tower, _) | :move(tower, _) =>
+      the(tower)
+  }
+
+  if advice.gust is some(time) {
+    "Look at {sight}, in gust {time + 1}."
+  } else {
+    "Look at {sight}."
+  }
+}
+
+fn instruction(step: Step) -> Text {
+  match step {
+    :pull_down(tower) => "Pull down {the(tower)}."
+    :turn(tower, mouth) => "Turn {the(tower)} to face {mouth.title}."
+    :cut(tower, cut) => "Cut {the(tower)} to {pitch.name(Pipe { ..tower.pipe, cut }.base_note())}."
+    :swap(tower, kind) => "Swap {the(tower)} for {one(Pipe.tuned(kind, tower.pipe.base_note()))}."
+    :move(tower, plot) => "Move {the(tower)} to {plot.name()}."
+    :raise(tower) => "Raise {in_full(tower)}."
+    :lend(tower, replaced) => {
+      instead = if replaced is some(other) {
+        "in place of {the(other)}"
+      } else {
+        "replacing nothing"
+      }
+
+      "From my plan, take {in_full(tower)}, {instead}. Things may get worse first."
+    }
+  }
+}
+
+fn tally(counts: Counts) -> Text {
+  missing = if counts.missing == 0 { "none missing" } else { "{counts.missing} missing" }
+  howls = if counts.howls == 0 { "no howls" } else { counts.howls.with_noun("howl", "howls") }
+  "{missing} and {howls}"
+}
+
+pub view AskButton() {
+  <button id="ask" class="ghost" aria-keyshortcuts="K" on.click={asking.ask()}>
+    <Icon name={icons.message_circle_question_mark}/>
+    "Ask the keeper"
+  </button>
+}
+
+// The status is there even while he's silent, so that a screen reader hears him begin. It's drawn
+// afresh at each ask, so that it hears him repeat himself.
+pub view AdviceCard() {
+  <div id="advice" class="keeper" class.speaking={asking.answer is not none} tabindex="-1">
+    <div class="words" role="status">
+      if asking.answer is some(answer) { <Words key={answer.asks} advice={answer.advice}/> }
+    </div>
+    if asking.answer is not none {
+      <div class="replies">
+        if asking.told is not none {
+          <button class="primary small" on.click={asking.do_it()}>"Do it"</button>
+        }
+        <button class="ghost icon small" aria-label="Close the advice" on.click={asking.dismiss()}>
+          <Icon name={icons.x}/>
+        </button>
+      </div>
+    }
+  </div>
+}
+
+view Words(advice: Advice?) {
+  if asking.told is some(told) {
+    <p>{instruction(told.step)}</p>
+    <p class="aside">"That takes {tally(told.before)} to {tally(told.after)}."</p>
+  } else if advice is some(hinted) {
+    <p>{nudge(hinted)}</p>
+    <p class="aside">"Ask me again for the whole step."</p>
+  } else {
+    <p>"Now let the storm in."</p>
+  }
+}

@@ -1,0 +1,58 @@
+// What the keeper has been asked, and has said, about the towers that stand.
+import ../rules/calendar { NightNumber }
+import ../rules/headland { Tower }
+import ../rules/keeper { Advice }
+import ../rules/land { Plot }
+import ./storm
+import ./workshop
+
+// There's no advice if the towers would earn three stars. The first ask gets only a nudge.
+pub data Answer { number: NightNumber, towers: List<Tower>, advice: Advice?, asks: Int = 1 }
+
+var latest: Answer? = none
+
+// An answer is good only for the night and the towers that it was given for.
+pub live answer: Answer? = if @latest is some(given)
+    and given.number == workshop.number
+    and given.towers == workshop.built.towers {
+  given
+} else {
+  none
+}
+
+// Undo may bring those towers back, but not the answer.
+task forget_old_answer {
+  run while @latest is not none and @answer is none
+
+  dismiss()
+}
+
+// The advice, once he has told the whole of it.
+pub live told: Advice? = if @answer is some(given) and given.asks > 1 { given.advice } else { none }
+
+pub live marked: Plot? = @answer?.advice?.step.plot()
+
+pub live destination: Plot? = if @told?.step is some(:move(_, plot)) { plot } else { none }
+
+pub fn ask() {
+  storm.calm()
+  workshop.keep_trial()
+  if @answer is some(given) { @latest = Answer { ..given, asks: given.asks + 1 } } else { nudge() }
+}
+
+fn nudge() {
+  found = keeper.advise(workshop.night, workshop.built)
+  @latest = Answer { number: workshop.number, towers: workshop.built.towers, advice: found }
+  advice = found else return
+  if not advice.step.adds_a_tower() { workshop.select(advice.step.plot()) }
+  if advice.gust is some(time) { workshop.pick_gust(time) }
+}
+
+pub fn do_it() {
+  // Keeping a cut that's still being dragged changes the towers, and so takes the advice away.
+  workshop.keep_trial()
+  step = copy @told?.step else return
+  workshop.take_step(step)
+}
+
+pub fn dismiss() { @latest = none }
