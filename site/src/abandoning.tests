@@ -1,6 +1,6 @@
 // A drag changes nothing for good until it's let go.
 import test_tabs { BrowserTab, css, open_tab, wait }
-import ./helpers { Ear, raise, towers }
+import ./helpers { Ear, advice, ask_twice, raise, towers }
 import ./sound/speaker { Speaker }
 
 with test_tabs, Speaker = Ear {}
@@ -141,4 +141,26 @@ test "what another tab builds during a pull is kept, however the pull ends" {
   if is_abandoned { tab.press("escape") }
   tab.pointer_up()
   expect towers(tab) == ["G4", note] and towers(other) == ["G4", note]
+}
+
+test "the keeper's advice outlasts a canceled drag, but not one that's let go" {
+  set_time_limit(120s)
+  tab = tab_with_steps()
+  ask_twice(tab)
+  drag_by_finger(tab, each(Handle.body, Handle.grip, Handle.slider))
+  is_canceled = each(true, false)
+  if is_canceled { tab.cancel_touch() } else { tab.finger_up() }
+  expect tab.is_visible("Do it") == is_canceled
+}
+
+test "in the middle of a pull, Do it only keeps the cut, and an ask is about the new length" {
+  tab = tab_with_steps()
+  ask_twice(tab)
+  drag_by_finger(tab, :grip)
+  if each(true, false) { tab.press_in("Do it", "enter") }
+  tab.press("k")
+  tab.finger_up()
+  expect advice(tab)[0].starts_with("Look at the empty plot")
+  tab.click(css("#gust-1"))
+  expect steps(tab, "Undo") == ["E4 flute SW, head-on", raised, ""]
 }

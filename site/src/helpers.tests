@@ -46,6 +46,10 @@ pub fn ask_twice(tab: BrowserTab) {
 // What the keeper is saying, a paragraph at a time.
 pub fn advice(tab: BrowserTab) -> List<Text> { tab.texts(css(".keeper [role=status] p")) }
 
+pub fn select(tab: BrowserTab, column: Int, row: Int) {
+  tab.press_in(css("[aria-label$='column {column}, row {row}']"), "enter")
+}
+
 pub fn go_to(tab: BrowserTab, title: Str) {
   tab.click(css("#nights"))
   tab.click(css("[role=option]", showing: title))

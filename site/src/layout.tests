@@ -1,6 +1,6 @@
 // What has to be on the screen together, and what must never be covered.
 import test_tabs { BoundingBox, BrowserTab, css, open_blank_tab }
-import ./helpers { Ear, play_storm }
+import ./helpers { Ear, play_storm, select }
 import ./rules/calendar
 import ./rules/headland { Tower }
 import ./rules/night { Night }
@@ -16,10 +16,6 @@ fn open_at(width: Int, height: Int, address: Str) -> BrowserTab {
   tab.resize(width, height)
   tab.visit(address)
   tab
-}
-
-fn select(tab: BrowserTab, column: Int, row: Int) {
-  tab.press_in(css("[aria-label$='column {column}, row {row}']"), "enter")
 }
 
 // The page mustn't have been scrolled to bring them there.

@@ -32,7 +32,7 @@ pub const all: List<Command<Action>> = [
   Command { id: :move(:south), label: "Move south", keys: "s" },
   Command { id: :move(:east), label: "Move east", keys: "d" },
   Command { id: :pull_down, label: "Pull the tower down", keys: "x" },
-  Command { id: :let_go, label: "Let go of the tower", keys: "escape" },
+  Command { id: :let_go, label: "Let go, and close the advice", keys: "escape" },
   Command { id: :undo, label: "Undo", keys: "mod+z" },
   Command { id: :redo, label: "Redo", keys: "mod+shift+z" },
 ]
@@ -51,7 +51,10 @@ pub fn press(key: KeyEvent) -> ignorable Bool {
     :turn(steps) => workshop.turn(steps)
     :move(toward) => workshop.move_toward(toward)
     :pull_down => workshop.pull_down()
-    :let_go => workshop.select(none)
+    :let_go => {
+      workshop.select(none)
+      asking.dismiss()
+    }
     :undo => workshop.step_back()
     :redo => workshop.step_forward()
   }
