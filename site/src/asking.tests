@@ -166,7 +166,7 @@ test "he lends a tower, and one Undo takes back the whole of that" {
   expect advice(tab)[0].starts_with("Look at {sight}") and tab.count(selected) == 0
   tab.press("k")
   expect advice(tab)
-    == ["From my plan, take {loan}. Things may get worse first.", "That takes {counts}."]
+    == ["From my plan, take {loan}.", "That takes {counts}. Things may get worse first."]
   plot = tab.attribute(marked, "transform")
   tab.click("Do it")
   expect link(tab) == lent and tab.attribute(selected, "transform") == plot

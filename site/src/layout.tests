@@ -1,6 +1,6 @@
 // What has to be on the screen together, and what must never be covered.
 import test_tabs { BoundingBox, BrowserTab, css, open_blank_tab }
-import ./helpers { Ear, play_storm, select }
+import ./helpers { Ear, advice, ask_twice, play_storm, select }
 import ./rules/calendar
 import ./rules/headland { Tower }
 import ./rules/night { Night }
@@ -96,6 +96,7 @@ test "the length slider and the mouth dial are there just once, as a window is r
 }
 
 const laptop_parts: List<Str> = [".stage", "aside", "aside footer", ".sheet", ".names span"]
+const advice_parts: List<Str> = [".stage", ".keeper", ".keeper p", ".keeper button"]
 
 test "a small laptop shows the picture, the workbench and a score with two lines of names" {
   tab = open_at(1366, 768, nine_howlers)
@@ -131,4 +132,53 @@ test "a small laptop fits every night's workbench above its most crowded score" 
   play_storm(tab)
   expect tab.count(css(".names .howl")) >= plan.size
   expect_on_screen(tab, 1366.0, 768.0, laptop_parts)
+  ask_twice(tab)
+  expect_on_screen(tab, 1366.0, 768.0, laptop_parts + advice_parts)
+}
+
+test "the advice and Do it fit a small laptop with the whole score, and a phone with the picture" {
+  (width, height) = each((1366, 768), (390, 800))
+  tab = open_at(width, height, nine_howlers)
+  play_storm(tab)
+  ask_twice(tab)
+  expect tab.is_visible("Do it")
+  beside = if width == 390 { tuning_parts } else { laptop_parts }
+  expect_on_screen(tab, F64(width), F64(height), advice_parts + beside)
+}
+
+const longest_advice = "/?night=5&towers=fbcofebadgcdafddccmeeaakecccha"
+
+test "on a small laptop, his longest advice takes no room from the score" {
+  tab = open_at(1366, 768, longest_advice)
+  sheet = tab.bounding_box(css(".sheet"))
+  ask_twice(tab)
+  expect advice(tab)[0].starts_with("From my plan") and tab.bounding_box(css(".sheet")) == sheet
+}
+
+test "in any window, the advice is on the screen, and covers no tower, plot or caption" {
+  set_time_limit(120s)
+
+  // The second has tall towers in the front row, with their fans pointing at the advice.
+  tab = open_at(1280, 800, each(longest_advice, "/?night=8&towers=bdctdcdcteedctffdcte"))
+  for (width, height) in [
+    (320, 568), (390, 800), (600, 900), (568, 320), (844, 390), (768, 1024), (960, 600),
+    (1366, 650), (1366, 768), (1920, 1080),
+  ] {
+    tab.resize(width, height)
+    for _ in 0..2 { tab.press("k") }
+    card = tab.bounding_box(css(".keeper"))
+    expect card.height > 0.0 and card.y >= 0.0 and card.y + card.height < F64(height + 1)
+    covered = tab.bounding_boxes(css(".tower, .turf, .vane p, .compass"))
+    expect covered.filter(box => box.overlaps(card)) == []
+    expect not tab.overflows_horizontally(css("html"))
+  }
+}
+
+test "asking brings the picture back onto a phone that was scrolled down to the workbench" {
+  tab = open_at(390, 800, nine_howlers)
+  tab.focus("Show the keeper's plan")
+  expect tab.bounding_box(css(".stage")).y < 0.0
+  for _ in 0..2 { tab.press("k") }
+  stage = tab.bounding_box(css(".stage"))
+  expect stage.y >= 0.0 and stage.y + stage.height <= 800.0
 }

@@ -1,6 +1,16 @@
-.keeper { position: relative; display: flex; align-items: center; gap: 8px; outline: none }
-.speaking { padding: 8px 8px 8px 12px; border-left: 3px solid var(--chalk); background: var(--panel) }
-.words { flex: 1; line-height: 1.3 }
+.foot { position: relative; pointer-events: none }
+.keeper { display: flex; align-items: center; gap: 8px; font-size: 0.95rem; line-height: 1.3; outline: none }
+.speaking { padding: 8px 8px 8px 12px; border-top: 2px solid var(--chalk); background: var(--panel); pointer-events: auto }
+
+.words { flex: 1 }
 p { margin: 0; color: #f4ead2 }
 .aside { color: var(--chalk) }
 .replies { display: flex; flex-direction: column-reverse; align-items: end; gap: 2px }
+
+/* In a wide picture it lies beside the caption, over the bottom 84 units of 960 across, which no
+   tower or plot reaches. If it needs more room than that, it grows downward. */
+@container (width >= 740px) {
+  .foot { display: grid; width: 100%; aspect-ratio: 960 / 84; margin-top: calc(-100% * 84 / 960) }
+  .keeper { width: calc(100% - 304px); font-size: clamp(13px, 1.65cqw, 1rem); line-height: 1.2 }
+  .speaking { padding-block: 2px; border-top-width: 1px; border-top-right-radius: 10px }
+}

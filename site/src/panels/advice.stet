@@ -48,7 +48,7 @@ fn instruction(step: Step) -> Text {
         "replacing nothing"
       }
 
-      "From my plan, take {in_full(tower)}, {instead}. Things may get worse first."
+      "From my plan, take {in_full(tower)}, {instead}."
     }
   }
 }
@@ -69,27 +69,34 @@ pub view AskButton() {
 // The status is there even while he's silent, so that a screen reader hears him begin. It's drawn
 // afresh at each ask, so that it hears him repeat himself.
 pub view AdviceCard() {
-  <div id="advice" class="keeper" class.speaking={asking.answer is not none} tabindex="-1">
-    <div class="words" role="status">
-      if asking.answer is some(answer) { <Words key={answer.asks} advice={answer.advice}/> }
-    </div>
-    if asking.answer is not none {
-      <div class="replies">
-        if asking.told is not none {
-          <button class="primary small" on.click={asking.do_it()}>"Do it"</button>
-        }
-        <button class="ghost icon small" aria-label="Close the advice" on.click={asking.dismiss()}>
-          <Icon name={icons.x}/>
-        </button>
+  <div class="foot">
+    <div id="advice" class="keeper" class.speaking={asking.answer is not none} tabindex="-1">
+      <div class="words" role="status">
+        if asking.answer is some(answer) { <Words key={answer.asks} advice={answer.advice}/> }
       </div>
+      if asking.answer is not none { <Replies/> }
+    </div>
+  </div>
+}
+
+view Replies() {
+  <div class="replies">
+    if asking.told is not none {
+      <button class="primary small" on.click={asking.do_it()}>"Do it"</button>
     }
+    <button class="ghost icon small" aria-label="Close the advice" on.click={asking.dismiss()}>
+      <Icon name={icons.x}/>
+    </button>
   </div>
 }
 
 view Words(advice: Advice?) {
   if asking.told is some(told) {
     <p>{instruction(told.step)}</p>
-    <p class="aside">"That takes {tally(told.before)} to {tally(told.after)}."</p>
+    <p class="aside">
+      "That takes {tally(told.before)} to {tally(told.after)}."
+      if told.step is :lend(_, _) { " Things may get worse first." }
+    </p>
   } else if advice is some(hinted) {
     <p>{nudge(hinted)}</p>
     <p class="aside">"Ask me again for the whole step."</p>

@@ -1,4 +1,4 @@
-.stage { --zoom: 1; position: relative; align-content: end; background: #0a1228; overflow: clip; border-radius: 14px; user-select: none }
+.stage { --zoom: 1; container-type: inline-size; position: relative; align-content: end; background: #0a1228; overflow: clip; border-radius: 14px; user-select: none }
 .layers { position: relative }
 .field { position: absolute; inset: 0; width: 100%; will-change: transform; touch-action: none }
 

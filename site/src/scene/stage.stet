@@ -18,7 +18,7 @@ fn placed(plot: Plot) -> Text { "translate({projection.center(plot).text()})" }
 pub view Stage(children: view()) {
   live ground = workshop.night.land
 
-  <div class="stage" class.stormy={storm.is_blowing}>
+  <div id="stage" class="stage" class.stormy={storm.is_blowing}>
     <div class="layers">
       <Scenery ground={@ground} has_aurora={storm.is_flawless}/>
       <svg

@@ -38,6 +38,10 @@ pub fn ask() {
   storm.calm()
   workshop.keep_trial()
   if @answer is some(given) { @latest = Answer { ..given, asks: given.asks + 1 } } else { nudge() }
+
+  // The advice is at the foot of the picture, and comes first if there's no room for both.
+  Window.scroll_into_view("stage")
+  Window.scroll_into_view("advice")
 }
 
 fn nudge() {
