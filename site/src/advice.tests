@@ -164,3 +164,36 @@ test "his cut is an Undo step of its own, between two of the builder's" {
     tab.click("Undo")
   }
 }
+
+test "he can be asked, obeyed and sent away by keyboard alone" {
+  tab = open_tab(nearly_there)
+  (start, key) = each(("Ask the keeper", "enter"), (css("#gust-3"), "k"), (css("#nights"), "k"))
+  tab.focus(start)
+  for _ in 0..3 { tab.press(key) }
+  expect_whole_step(tab)
+  tab.press("tab")
+  expect tab.is_focused("Do it")
+  tab.press("enter")
+  expect tab.is_visible("F4 horn facing south-west, column 3, row 2")
+  expect tab.is_focused("Ask the keeper")
+
+  tab.press("enter")
+  expect advice(tab) == ["Now let the storm in."]
+  tab.press_in("Close the advice", "enter")
+  expect advice(tab) == [] and tab.is_focused("Ask the keeper")
+}
+
+test "a K that's held down gives only the nudge" {
+  tab = open_tab(nearly_there)
+  tab.key_down("k")
+  tab.key_repeat("k")
+  expect advice(tab)[1] == "Ask me again for the whole step."
+}
+
+test "a screen reader has the status before he speaks, and finds only his words in it" {
+  tab = open_tab(nearly_there)
+  status = css(".keeper [role=status]")
+  expect tab.attribute(status, "role") == "status" and advice(tab) == []
+  ask_twice(tab)
+  expect advice(tab).size == 2 and tab.count(css(".keeper [role=status] button")) == 0
+}

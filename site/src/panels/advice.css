@@ -1,6 +1,7 @@
 .foot { position: relative; pointer-events: none }
 .keeper { display: flex; align-items: center; gap: 8px; font-size: 0.95rem; line-height: 1.3; outline: none }
 .speaking { padding: 8px 8px 8px 12px; border-top: 2px solid var(--chalk); background: var(--panel); pointer-events: auto }
+.speaking:focus-visible { outline: 2px solid var(--chalk); outline-offset: -2px }
 
 .words { flex: 1 }
 p { margin: 0; color: #f4ead2 }

@@ -70,7 +70,7 @@ pub view AskButton() {
 // afresh at each ask, so that it hears him repeat himself.
 pub view AdviceCard() {
   <div class="foot">
-    <div id="advice" class="keeper" class.speaking={asking.answer is not none} tabindex="-1">
+    <div id="advice" class="keeper" class.speaking={asking.answer is not none} role="group" aria-label="The keeper's advice" tabindex="-1">
       <div class="words" role="status">
         if asking.answer is some(answer) { <Words key={answer.asks} advice={answer.advice}/> }
       </div>
@@ -79,8 +79,9 @@ pub view AdviceCard() {
   </div>
 }
 
+// Either reply goes with the advice, so the focus goes back to where he's asked.
 view Replies() {
-  <div class="replies">
+  <div class="replies" on.click={Window.focus("ask")}>
     if asking.told is not none {
       <button class="primary small" on.click={asking.do_it()}>"Do it"</button>
     }

@@ -39,6 +39,9 @@ pub fn ask() {
   workshop.keep_trial()
   if @answer is some(given) { @latest = Answer { ..given, asks: given.asks + 1 } } else { nudge() }
 
+  // "Do it" is then one Tab away, and a stray Enter can't press it.
+  if @told is not none { Window.focus("advice") }
+
   // The advice is at the foot of the picture, and comes first if there's no room for both.
   Window.scroll_into_view("stage")
   Window.scroll_into_view("advice")
