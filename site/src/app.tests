@@ -1,5 +1,5 @@
 import test_tabs { css, open_tab }
-import ./helpers { Ear, go_to, raise, towers, turf }
+import ./helpers { Ear, advice, go_to, raise, towers, turf }
 import ./sound/speaker { Speaker }
 
 with test_tabs, Speaker = Ear {}
@@ -16,6 +16,16 @@ test "the handbook gives each kind's winds, and keys do nothing behind it" {
   tab.press("x")
   tab.press("escape")
   expect tab.count(css(".handbook")) == 0 and towers(tab) == ["G4"]
+}
+
+test "the handbook explains the keeper's advice, and lists its key" {
+  tab = open_tab("/")
+  tab.click("How to play")
+  expect tab.is_visible("Asking the keeper")
+  expect tab.has_text(css(".handbook dl"), "Ask the keeper")
+  tab.press("k")
+  tab.press("escape")
+  expect advice(tab) == []
 }
 
 test "a laptop shows the headland, the bench and the whole score at once" {

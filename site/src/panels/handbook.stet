@@ -53,5 +53,16 @@ view Rules() {
       "Play every note for one star, with no howls for two, and with no more towers than the keeper "
       "for three."
     </p>
+    <h3>"Asking the keeper"</h3>
+    <p>
+      "Ask once for a nudge: he marks the tower or the plot to look at. Ask again for the whole "
+      "step, and make it yourself or press “Do it”. It costs no stars, and one Undo takes it back."
+    </p>
+    <p>
+      "He picks the one change that leaves the fewest missing notes and howls, and never changes a "
+      "tower that matches his plan. If no change helps, he lends you a tower of his, and things may "
+      "get worse first. Once his whole plan stands, he pulls down the rest. Keep doing as he says, "
+      "and the storm will give you three stars."
+    </p>
   </div>
 }
