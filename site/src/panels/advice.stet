@@ -70,7 +70,14 @@ pub view AskButton() {
 // afresh at each ask, so that it hears him repeat himself.
 pub view AdviceCard() {
   <div class="foot">
-    <div id="advice" class="keeper" class.speaking={asking.answer is not none} role="group" aria-label="The keeper's advice" tabindex="-1">
+    <div
+      id="advice"
+      class="keeper"
+      class.speaking={asking.answer is not none}
+      role="group"
+      aria-label="The keeper's advice"
+      tabindex="-1"
+    >
       <div class="words" role="status">
         if asking.answer is some(answer) { <Words key={answer.asks} advice={answer.advice}/> }
       </div>
