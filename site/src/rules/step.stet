@@ -47,8 +47,39 @@ pub fn Step.plot(self) -> Plot {
   }
 }
 
-// A raised or lent tower is the newest, and a changed one keeps its age.
+pub spec fn Step.fits(self, headland: Headland) -> Bool {
+  has_room = @old_tower() is not none or headland.towers.size < headland.allowance
+  (if @old_tower() is some(before) { headland.towers.has(before) } else { true })
+    and (if @new_tower() is some(after) {
+      has_room and (headland.is_vacant(after.plot) or @old_tower()?.plot == after.plot)
+    } else {
+      true
+    })
+}
+
+spec fn changing(towers: [Tower], before: Tower, after: Tower) -> [Tower] {
+  towers.map(tower => if tower == before { after } else { tower })
+}
+
+// What each step says will be left. A raised or lent tower is the newest, and a changed one keeps
+// its age.
+pub spec fn Step.leaves(self, towers: [Tower]) -> [Tower] {
+  match self {
+    :pull_down(gone) => towers.filter(tower => tower != gone)
+    :turn(it, mouth) => changing(towers, it, Tower { ..it, mouth })
+    :cut(it, cut) => changing(towers, it, Tower { ..it, pipe: Pipe { ..it.pipe, cut } })
+    :swap(it, kind) =>
+      changing(towers, it, Tower { ..it, pipe: Pipe.tuned(kind, it.pipe.base_note()) })
+    :move(it, plot) => changing(towers, it, Tower { ..it, plot })
+    :raise(added) | :lend(added, none) => towers + [added]
+    :lend(added, some(gone)) => towers.filter(tower => tower != gone) + [added]
+  }
+}
+
 pub fn Step.make(self, edit headland: Headland) {
+  claim if @fits(old headland) { succeeds and headland.towers == @leaves(old headland.towers) }
+  claim headland.land == old headland.land and headland.allowance == old headland.allowance
+
   if not @adds_a_tower() and @old_tower() is some(before) and @new_tower() is some(after) {
     headland.rebuild(before.plot, after)
   } else {
@@ -57,45 +88,110 @@ pub fn Step.make(self, edit headland: Headland) {
   }
 }
 
+pub spec fn Step.is_single_change(self, night: Night, headland: Headland) -> Bool {
+  is_free =
+    @old_tower() is some(tower) and headland.towers.has(tower) and not night.keepers_plan.has(tower)
+  match self {
+    :pull_down(_) | :turn(_, _) | :cut(_, _) => is_free
+    :swap(_, kind) => is_free and night.kinds.has(kind)
+    :move(_, plot) => is_free and headland.is_vacant(plot)
+    :raise(tower) => headland.towers.size < headland.allowance
+      and headland.is_vacant(tower.plot)
+      and night.kinds.has(tower.pipe.kind)
+    :lend(_, _) => false
+  }
+}
+
 // Every change to one tower that isn't the keeper's, and every tower that could be raised. They're
 // in the order that settles a tie: by the kind of change, and then from the oldest tower.
 pub fn single_changes(night: Night, headland: Headland) -> List<Step> {
-  others = headland.towers.filter(tower => not night.keepers_plan.has(tower))
-  vacant = headland.land.turf.filter(plot => headland.is_vacant(plot))
-  var steps = List<Step>()
-  for tower in others { steps.push(:pull_down(tower)) }
-  for tower in others {
-    for mouth in Point.all { steps.push(:turn(tower, mouth)) }
+  claim every step in result { step.is_single_change(night, headland) }
+  claim every step: Step {
+    if step.is_single_change(night, headland) { result.has(step) }
   }
 
-  for tower in others {
-    for cut in 0..=pipe.longest_cut { steps.push(:cut(tower, cut)) }
-  }
-
-  for tower in others {
-    for kind in night.kinds { steps.push(:swap(tower, kind)) }
-  }
-
-  for tower in others {
-    for plot in vacant { steps.push(:move(tower, plot)) }
-  }
-
-  if headland.towers.size < headland.allowance {
-    for plot in vacant { steps.extend(raisings(plot, night.kinds)) }
-  }
-
-  steps
-}
-
-fn raisings(plot: Plot, kinds: [Kind]) -> List<Step> {
-  var steps = List<Step>()
-  for kind in kinds {
-    for cut in 0..=pipe.longest_cut {
-      for mouth in Point.all {
-        steps.push(:raise(Tower { plot, pipe: Pipe { kind, cut }, mouth }))
-      }
+  claim every later, step in result {
+    if step is :pull_down(_) {
+      every earlier in 0..later { result[earlier] is :pull_down(_) }
     }
   }
 
-  steps
+  others = headland.towers.filter(tower => not night.keepers_plan.has(tower))
+  vacant = headland.land.turf.filter(plot => headland.is_vacant(plot))
+  has_spare_pipe = headland.towers.size < headland.allowance
+  others.map(tower => Step.pull_down(tower))
+    + turnings(others)
+    + cuttings(others)
+    + swaps(others, night.kinds)
+    + moves(others, vacant)
+    + if has_spare_pipe { raisings(vacant, night.kinds) } else { [] }
+}
+
+fn turnings(towers: [Tower]) -> List<Step> {
+  claim every step: Step {
+    result.has(step) == (step is :turn(tower, _) and towers.has(tower))
+  }
+
+  combine(towers, Point.all, (tower, mouth) => Step.turn(tower, mouth))
+}
+
+fn cuttings(towers: [Tower]) -> List<Step> {
+  claim every step: Step {
+    result.has(step) == (step is :cut(tower, _) and towers.has(tower))
+  }
+
+  combine(towers, all_cuts(), (tower, cut) => Step.cut(tower, cut))
+}
+
+fn swaps(towers: [Tower], kinds: [Kind]) -> List<Step> {
+  claim every step: Step {
+    result.has(step) == (step is :swap(tower, kind) and towers.has(tower) and kinds.has(kind))
+  }
+
+  combine(towers, kinds, (tower, kind) => Step.swap(tower, kind))
+}
+
+fn moves(towers: [Tower], plots: [Plot]) -> List<Step> {
+  claim every step: Step {
+    result.has(step) == (step is :move(tower, plot) and towers.has(tower) and plots.has(plot))
+  }
+
+  combine(towers, plots, (tower, plot) => Step.move(tower, plot))
+}
+
+fn raisings(plots: [Plot], kinds: [Kind]) -> List<Step> {
+  claim every step: Step {
+    result.has(step)
+      == (step is :raise(tower) and plots.has(tower.plot) and kinds.has(tower.pipe.kind))
+  }
+
+  pipes = combine(kinds, all_cuts(), (kind, cut) => Pipe { kind, cut })
+  prove every fitted: Pipe { pipes.has(fitted) == kinds.has(fitted.kind) }
+  fittings = combine(pipes, Point.all, (fitted, mouth) => (fitted, mouth))
+  combine(plots, fittings, (plot, (fitted, mouth)) => Step.raise(Tower {
+    plot,
+    pipe: fitted,
+    mouth,
+  }))
+}
+
+fn all_cuts() -> List<Cut> {
+  claim every cut: Cut { result.has(cut) }
+
+  List.filled_by(pipe.longest_cut + 1, cut => cut)
+}
+
+// Each of the firsts in turn, with each of the seconds.
+fn combine<A, B, C: Equal>(firsts: [A], seconds: [B], make: pure fn(A, B) -> C) -> List<C> {
+  claim every a in firsts {
+    every b in seconds { result.has(make(a, b)) }
+  }
+
+  claim every made in result {
+    any a in firsts {
+      any b in seconds { made == make(a, b) }
+    }
+  }
+
+  firsts.flat_map(a => seconds.map(b => make(a, b)))
 }
