@@ -12,6 +12,19 @@ pub data Advice { step: Step, before: Counts, after: Counts, gust: Size? }
 
 // There's nothing to advise once the towers would earn three stars.
 pub fn advise(night: Night, headland: Headland) -> Advice? {
+  claim (result is none) == (night.stars(headland) == 3)
+  claim result?.step == next_step(night, headland)
+
+  // The counts are those of the storm before the step, and of the storm after it.
+  claim if result is some(advice) {
+    (was, will_be) =
+      (Score(headland, night.beats), Score(after(headland, advice.step), night.beats))
+    advice.before.missing == was.count(:missing)
+      and advice.before.howls == was.count(:howl)
+      and advice.after.missing == will_be.count(:missing)
+      and advice.after.howls == will_be.count(:howl)
+  }
+
   step = try next_step(night, headland)
   mended = after(headland, step)
   Advice {
@@ -27,13 +40,62 @@ fn counts(night: Night, headland: Headland) -> Counts {
   Counts { missing: score.count(:missing), howls: score.count(:howl) }
 }
 
-fn after(headland: Headland, step: Step) -> Headland {
+pub fn after(headland: Headland, step: Step) -> Headland {
+  claim if step.fits(headland) { result.towers == step.leaves(headland.towers) }
+  claim result.land == headland.land and result.allowance == headland.allowance
+
   var changed = copy headland
   step.make(edit changed) catch _ { panic("the keeper only tries steps that can be made") }
   changed
 }
 
-fn next_step(night: Night, headland: Headland) -> Step? {
+pub spec fn faults_after(night: Night, headland: Headland, step: Step) -> Int {
+  faults(after(headland, step), night.beats)
+}
+
+// A change has to lower the faults, except that pulling down may leave them equal.
+pub spec fn helps(night: Night, headland: Headland, step: Step) -> Bool {
+  step.is_single_change(night, headland)
+    and faults_after(night, headland, step)
+      < faults(headland, night.beats) + Int(step is :pull_down(_))
+}
+
+pub spec fn is_best(night: Night, headland: Headland, step: Step) -> Bool {
+  helps(night, headland, step) and every other: Step {
+    if other.is_single_change(night, headland) {
+      faults_after(night, headland, step) <= faults_after(night, headland, other)
+    }
+  }
+}
+
+pub spec fn is_newest_other(night: Night, headland: Headland, tower: Tower) -> Bool {
+  headland.towers.has(tower)
+    and not night.keepers_plan.has(tower)
+    and headland.towers.last_where(one => not night.keepers_plan.has(one)) == tower
+}
+
+pub spec fn is_loan(night: Night, headland: Headland, step: Step) -> Bool {
+  step is :lend(tower, replaced)
+    and night.keepers_plan.first_where(his => not headland.towers.has(his)) == tower
+    and if headland.tower_at(tower.plot) is none and headland.towers.size == headland.allowance {
+      replaced is some(other) and is_newest_other(night, headland, other)
+    } else {
+      replaced == headland.tower_at(tower.plot)
+    }
+}
+
+pub fn next_step(night: Night, headland: Headland) -> Step? {
+  claim (result is none) == (night.stars(headland) == 3)
+  claim if result is some(step) {
+    if night.keepers_plan.all(his => headland.towers.has(his)) {
+      step is :pull_down(tower) and is_newest_other(night, headland, tower)
+    } else if any other: Step { helps(night, headland, other) } {
+      is_best(night, headland, step)
+    } else {
+      is_loan(night, headland, step)
+    }
+  }
+
   if night.stars(headland) == 3 { return none }
   lacking = night.keepers_plan.first_where(tower => not headland.towers.has(tower))
     else return :pull_down(newest_other(night, headland))
@@ -47,6 +109,12 @@ fn newest_other(night: Night, headland: Headland) -> Tower {
 
 // Of the changes that tie, this takes the first.
 fn best_change(night: Night, headland: Headland) -> Step? {
+  claim if result is some(step) {
+    is_best(night, headland, step)
+  } else {
+    every step: Step { not helps(night, headland, step) }
+  }
+
   changes = single_changes(night, headland)
   best = try changes.min_by(step => faults(after(headland, step), night.beats))
   (now, then) = (faults(headland, night.beats), faults(after(headland, best), night.beats))
