@@ -8,6 +8,7 @@ test "every night of the year has a gale that veers and strengthens, and can be 
   for number in 1..=last_night {
     night = night_for(number)
     expect night.title == title_of(number)
+    expect night.build(night.keepers_plan).towers == night.keepers_plan
     expect night.stars(night.build(night.keepers_plan)) == 3
     expect Set.of(night.beats.flat_map(beat => beat.wanted)).size >= 3
 

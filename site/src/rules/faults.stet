@@ -5,8 +5,15 @@ import ./pitch { Pitch }
 import ./score { Beat, towers_sounding }
 import ./wind
 
-pub fn faults(headland: Headland, beats: [Beat]) -> Int {
+// A proof needs this, since its sum can't overflow.
+pub spec fn total_faults(headland: Headland, beats: [Beat]) -> Int {
   claim result >= 0
+
+  beats.sum(beat => faults_in(headland, beat))
+}
+
+pub fn faults(headland: Headland, beats: [Beat]) -> Int {
+  claim result == total_faults(headland, beats)
 
   beats.sum(beat => faults_in(headland, beat))
 }

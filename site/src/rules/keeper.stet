@@ -1,5 +1,5 @@
 // The keeper's advice: one step from the towers that stand toward three stars.
-import ./faults { faults, faults_in }
+import ./faults { faults, faults_in, total_faults }
 import ./headland { Headland, Tower }
 import ./night { Night }
 import ./score { Score }
@@ -50,14 +50,14 @@ pub fn after(headland: Headland, step: Step) -> Headland {
 }
 
 pub spec fn faults_after(night: Night, headland: Headland, step: Step) -> Int {
-  faults(after(headland, step), night.beats)
+  total_faults(after(headland, step), night.beats)
 }
 
 // A change has to lower the faults, except that pulling down may leave them equal.
 pub spec fn helps(night: Night, headland: Headland, step: Step) -> Bool {
   step.is_single_change(night, headland)
     and faults_after(night, headland, step)
-      < faults(headland, night.beats) + Int(step is :pull_down(_))
+      < total_faults(headland, night.beats) + Int(step is :pull_down(_))
 }
 
 pub spec fn is_best(night: Night, headland: Headland, step: Step) -> Bool {

@@ -1,5 +1,5 @@
 // Proves that the quick count of faults agrees with the score. Nothing here runs.
-import ./faults { faults, faults_in, lists_the_faults }
+import ./faults { faults_in, lists_the_faults, total_faults }
 import ./headland { Headland }
 import ./matching { Note }
 import ./pitch { Pitch }
@@ -40,7 +40,7 @@ proof fn the_first_gusts_add_up(headland: Headland, beats: [Beat], count: Size) 
   require count <= beats.size
 
   spec marks = Score(headland, beats).marks()
-  claim beats[..count].sum(beat => faults_in(headland, beat))
+  claim total_faults(headland, beats[..count])
     == marks.count(mark => mark.note.time < count and mark.outcome != :played)
 
   if count > 0 {
@@ -61,7 +61,7 @@ proof fn a_fault_is_missing_or_a_howl(marks: [Mark], end: Int) {
 
 pub proof fn a_night_has_the_faults_on_its_score(headland: Headland, beats: [Beat]) {
   spec score = Score(headland, beats)
-  claim faults(headland, beats) == score.count(:missing) + score.count(:howl)
+  claim total_faults(headland, beats) == score.count(:missing) + score.count(:howl)
 
   the_first_gusts_add_up(headland, beats, beats.size)
   a_fault_is_missing_or_a_howl(score.marks(), beats.size)
