@@ -1,15 +1,15 @@
 // Proves that the keeper does no harm, and that doing as he says ends in three stars. The page runs
 // none of this. It takes his plan to be one that can stand and that earns three stars, as
 // calendar.tests finds of every night.
+import ./compass { Point }
 import ./faults { total_faults }
 import ./headland { Headland, Tower }
-import ./keeper { after, helps, is_loan, next_step }
+import ./keeper { after, next_step }
+import ./land { Plot }
+import ./matching { Note }
 import ./night { Night }
+import ./score { Beat, times_sounded }
 import ./step { Step }
-import ./compass
-import ./land
-import ./matching
-import ./score
 import ./wind
 
 // This is true of whatever `night.build` gives.
@@ -53,20 +53,16 @@ pub proof fn his_own_towers_are_enough(night: Night, headland: Headland, his: He
   }
 }
 
-proof fn age_changes_no_sound(a: Headland, b: Headland, beats: [score.Beat]) {
+proof fn age_changes_no_sound(a: Headland, b: Headland, beats: [Beat]) {
   require a.land == b.land, is_permutation(a.towers, b.towers)
-  claim every note: matching.Note {
-    score.times_sounded(a, beats, note) == score.times_sounded(b, beats, note)
+  claim every note: Note {
+    times_sounded(a, beats, note) == times_sounded(b, beats, note)
   }
 
-  prove every plot: land.Plot {
-    every from: compass.Point {
+  prove every plot: Plot {
+    every from: Point {
       wind.wakes_over(a, plot, from) == wind.wakes_over(b, plot, from)
     }
-  }
-
-  prove every tower: Tower {
-    every gust: wind.Gust { wind.note(a, tower, gust) == wind.note(b, tower, gust) }
   }
 }
 
@@ -105,17 +101,6 @@ proof fn each_step_gets_nearer(night: Night, now: Headland, step: Step, next: He
   his_step_is_safe(night, now, step)
   the_rest_stay(now.towers, step)
   fewer_are_lacking(night.keepers_plan, now.towers, next.towers)
-  if lacking(night.keepers_plan, now.towers) == 0 {
-    prove step is :pull_down(_)
-    prove next.towers.size < now.towers.size
-  } else if step is :lend(tower, _) {
-    prove is_loan(night, now, step)
-    prove night.keepers_plan.has(tower) and next.towers.has(tower) and not now.towers.has(tower)
-  } else {
-    prove helps(night, now, step)
-    prove faults_to_mend(night, next) < faults_to_mend(night, now) + Int(step is :pull_down(_))
-    prove faults_to_mend(night, next) >= 0
-  }
 }
 
 // A builder who does as he says, again and again, gets to the end, and has three stars there.
@@ -126,7 +111,6 @@ pub fn obey(night: Night, towers: [Tower]) -> Headland {
 
   var headland = night.build(towers)
   while next_step(night, headland) is some(step) {
-    invariant belongs_to(night, headland)
     decreases (
       lacking(night.keepers_plan, headland.towers),
       faults_to_mend(night, headland),

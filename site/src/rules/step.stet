@@ -168,11 +168,9 @@ fn raisings(plots: [Plot], kinds: [Kind]) -> List<Step> {
   pipes = combine(kinds, all_cuts(), (kind, cut) => Pipe { kind, cut })
   prove every fitted: Pipe { pipes.has(fitted) == kinds.has(fitted.kind) }
   fittings = combine(pipes, Point.all, (fitted, mouth) => (fitted, mouth))
-  combine(plots, fittings, (plot, (fitted, mouth)) => Step.raise(Tower {
-    plot,
-    pipe: fitted,
-    mouth,
-  }))
+  combine(plots, fittings, (plot, (fitted, mouth)) => {
+    Step.raise(Tower { plot, pipe: fitted, mouth })
+  })
 }
 
 fn all_cuts() -> List<Cut> {
