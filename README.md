@@ -87,6 +87,14 @@ site/src/sound/cue.stet.
 - Awarding stars never lowers a night's best, or changes another night's, or any towers.
 - Each tower's five letters in a link read back as that tower. The towers that are read from a link
   are accepted if they can all stand on its night, and otherwise none is.
+- The keeper has no step to give exactly when the towers would earn three stars. Otherwise he
+  follows rules 2 to 4 above: no single change leaves fewer faults than the one that he picks, and
+  he lends only when none will do. How he settles a tie is only tested.
+- His step changes just the towers that it names, and his counts are those of the score before it
+  and after it.
+- **From any towers, doing as he says, again and again, ends in three stars.** His step is never
+  refused, and never changes one of his towers. These need a night whose own plan can stand and
+  earns three stars, which is tested for all 365.
 
 **The proofs stop** at plain values. They don't cover what the page passes to these rules, or what
 it draws, saves and synthesizes from their answers. They take each kind's thresholds, range and jump,
@@ -101,6 +109,9 @@ These are **only tested**.
 - **That no night changes,** since saves and links name it by its number. rules/published_nights.txt
   has a fingerprint of each one's title, map, forecast, tune, tempo, pipes and keeper's plan. If
   that test fails, mend the code and leave the file. An old link and an old save are opened too.
+- The keeper's ties and the gust that he picks, against a slow keeper that's written from the rules
+  above. site/test/prompt.mjs times him in Chromium, where the slowest answer found took a tenth of
+  a second. His words are read back for each kind of step, but no real screen reader has spoken them.
 - All that the page shows and does, including dragging, keys, undo, saving, two tabs and whole links,
   and that the sheet shows the same storm that the synthesizer was given. What fits on a screen is
   measured in Chromium, and other fonts may take more room.
@@ -119,8 +130,8 @@ These are **checked at run time**.
   one, and the old text is kept in storage as "logbook.unread". A link has to be in range, or it's
   refused.
 - An index or a sum that the compiler couldn't prove safe panics if it's out of range. So does a map
-  that's too large or has a stray letter, a composed night whose towers can't be raised, or a save
-  of towers that can't all stand on their night.
+  that's too large or has a stray letter, a composed night whose towers can't be raised, a save of
+  towers that can't all stand on their night, or an ask on a night whose own plan is faulty.
 
 ## Where the brief was silent
 
@@ -148,12 +159,17 @@ These are **checked at run time**.
 - The wind's caption and compass never overlap a standing tower or its grip. At 390 by 800, a
   selected tower, its length slider and its mouth dial are on the screen together. At 1366 by 768,
   so are the picture, the workbench and the whole score.
+- Escape both closes the keeper's advice and lets go of the tower. A drag that's abandoned by a
+  canceled touch keeps the advice, and so does another tab's work on other nights.
+- A nudge about a plot leaves the selected tower as it was. A held K asks only once.
+- Asking scrolls the picture and the advice into view. The whole step takes the focus, so that Tab
+  and then Enter does it, and "Do it" or the close button hands it back to "Ask the keeper".
 
 ## What can be lost
 
-- **A reload** loses Undo and Redo, and the last storm's marks. Undo is kept for each night until
-  the page is reloaded or closed, or another tab changes that night's towers. Clear doesn't ask
-  first, so after that, towers that were cleared or replaced are gone for good.
+- **A reload** loses Undo and Redo, the keeper's advice and the last storm's marks. Undo is kept for
+  each night until the page is reloaded or closed, or another tab changes that night's towers. Clear
+  doesn't ask first, so after that, towers that were cleared or replaced are gone for good.
 - **A killed browser** can lose its last minute of towers and stars.
 - **A damaged logbook** loses every night's towers and stars. It's one record, so one bad value sets
   the whole of it aside. Its text is kept, but the page recovers nothing from it.
@@ -168,6 +184,8 @@ draws the headland, panels/ draws the rest, and sound/ has the synthesizer, behi
 listen to.
 
 The page uses Stet's look, icons, dialog, toasts, menus, tooltips, shortcuts, extra/undo and
-extra/data_table. It leaves out two parts that might have fit. widgets/tabs isn't used for the
+extra/data_table. It leaves out some parts that might have fit. A toast or a dialog isn't used for
+the keeper's advice, which has to stay beside the towers, covering none, while they're worked on.
+widgets/tabs isn't used for the
 gusts, since they're the columns of a score and have no one panel. extra/zoomable isn't used for the
 picture, since a drag there moves a tower, and the whole grid always fits.
