@@ -186,6 +186,6 @@ listen to.
 The page uses Stet's look, icons, dialog, toasts, menus, tooltips, shortcuts, extra/undo and
 extra/data_table. It leaves out some parts that might have fit. A toast or a dialog isn't used for
 the keeper's advice, which has to stay beside the towers, covering none, while they're worked on.
-widgets/tabs isn't used for the
-gusts, since they're the columns of a score and have no one panel. extra/zoomable isn't used for the
-picture, since a drag there moves a tower, and the whole grid always fits.
+widgets/tabs isn't used for the gusts, since they're the columns of a score and have no one panel.
+extra/zoomable isn't used for the picture, since a drag there moves a tower, and the whole grid
+always fits.
