@@ -54,6 +54,29 @@ A raised or lent tower is the newest, and a changed one keeps its age.
 - The advice covers no tower or plot. At 1366 by 768, the picture, the workbench and the whole score
   fit with it. At 390 by 800, it's on the screen with the picture.
 
+## Pinning a tower
+
+To have the keeper leave a tower alone, select it and press "Pin", or N. The same again unpins it.
+Any number of towers can be pinned.
+
+- **"Do it" never pulls down a pinned tower, or changes its plot, pipe or mouth.** He passes over it,
+  and picks from the steps that are left by the rules and ties above. With nothing pinned, his
+  advice is just what it was before there were pins.
+- He lends the first missing tower of his plan whose plot holds no pinned tower. Where he takes the
+  newest tower that isn't his, he takes the newest that's neither his nor pinned.
+- **If the pins leave him no step, he asks for one to come off.** He names, marks and selects the
+  tower that he'd change if nothing were pinned, and offers no "Do it". That's also so when his
+  whole plan stands and the rest are pinned, since he'd only pull down a tower that he then raised.
+- A pinned tower sounds, shelters and counts as any other, and you can still change it.
+- The pin comes off as soon as that tower no longer stands with the same plot, pipe and mouth,
+  whatever the cause, and Undo doesn't bring it back. A drag that's abandoned keeps it.
+- Pins belong to this tab, and go at a reload or when another night opens. They aren't saved or put
+  in links, and they aren't Undo steps.
+- Pinning or unpinning closes any advice, so the next ask is a nudge. With no tower selected, N does
+  nothing.
+- The picture shows a small pin on each pinned tower, clear of its note and grip, and a screen
+  reader is told that it's pinned.
+
 ## The rules that it keeps
 
 These are **proved**, for every headland and forecast, of the code in site/src/rules and
@@ -159,6 +182,7 @@ These are **checked at run time**.
 - The wind's caption and compass never overlap a standing tower or its grip. At 390 by 800, a
   selected tower, its length slider and its mouth dial are on the screen together. At 1366 by 768,
   so are the picture, the workbench and the whole score.
+- At 390 by 800, the top bar has two rows on every night, with "Ask the keeper" in the first.
 - Escape both closes the keeper's advice and lets go of the tower. A drag that's abandoned by a
   canceled touch keeps the advice, and so does another tab's work on other nights.
 - A nudge about a plot leaves the selected tower as it was. A held K asks only once.
