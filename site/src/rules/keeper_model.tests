@@ -1,12 +1,15 @@
 // A slow keeper, written from the rules in README.md. It tries each change on a plain list of
 // towers, and counts faults from the score, so it shares none of the real one's code.
+import codec
 import random
+import sha256
 import ./calendar { NightNumber }
 import ./compass { Point }
 import ./headland { Tower }
 import ./keeper { Counts }
 import ./night { Night }
 import ./pipe { Pipe }
+import ./plan_code
 import ./score { Score }
 
 fn score_of(night: Night, towers: [Tower]) -> Score { Score(night.build(towers), night.beats) }
@@ -133,4 +136,21 @@ test "on any night, he gives the slow keeper's steps from a muddle to three star
 ) {
   set_time_limit(120s)
   expect_fair_to_the_end(number, seed)
+}
+
+// The rules leave some ties open, such as which of two plots to move to, and this holds those too.
+test "from 60 muddles to three stars, his advice is still what was recorded" {
+  set_time_limit(120s)
+  var said = ""
+  for seed in 0..60 {
+    night = calendar.night_for(1 + seed % 12)
+    var headland = night.build(muddle(night, seed))
+    while keeper.advise(night, headland) is some(advice) {
+      advice.step.make(edit headland)
+      said.add("{plan_code.write(headland.towers)} {advice.gust else -1}\n")
+    }
+  }
+
+  expect "{said.lines().size} steps, {codec.hex(sha256.sha256(said)[..8])}"
+    == "449 steps, a6deaa2ed9c2c1de"
 }
