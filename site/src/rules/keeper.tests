@@ -16,9 +16,15 @@ fn built(night: Night, code: Str) -> Headland {
   night.build(plan_code.parse_for(night, code) else panic("these towers can't stand"))
 }
 
-fn advice_for(number: NightNumber, code: Str) -> Advice {
+fn reply_for(number: NightNumber, code: Str, pinned: [Plot]) -> Reply {
   night = calendar.night_for(number)
-  advise(night, built(night, code)) else panic("these towers earn three stars")
+  headland = built(night, code)
+  reply(night, headland, pinned.map(plot => headland.tower_at(plot) else panic("no tower to pin")))
+}
+
+fn advice_for(number: NightNumber, code: Str, pinned: [Plot] = []) -> Advice {
+  :advice(advice) = reply_for(number, code, pinned) else panic("he has no step to give")
+  advice
 }
 
 fn promise(advice: Advice) -> (Int, Int, Int, Int) {
@@ -46,7 +52,7 @@ test "he cuts, moves, raises or swaps, whichever leaves the fewest faults" {
 // Does as he says until he has no more to say.
 fn follow(night: Night, edit headland: Headland) -> List<Step> {
   var steps = List<Step>()
-  while advise(night, headland) is some(advice) {
+  while advise(night, headland, []) is some(advice) {
     advice.step.make(edit headland)
     steps.push(advice.step)
     expect counts(night, headland) == advice.after and steps.size < 100
@@ -89,4 +95,52 @@ test "from a bare headland, his steps end in three stars" {
   night = calendar.night_for(each(1, 2, 3, 4, 5, 6, 7, 8, 200))
   var headland = night.build([])
   expect not follow(night, edit headland).is_empty() and night.stars(headland) == 3
+}
+
+test "he passes over a pinned tower, for the best change that's left" {
+  other_flute = advice_for(1, "faakfcbamgdbaohecaohfdakf", pinned: [at(6, 1)])
+  expect other_flute.step == :pull_down(tower(:flute, 64, :south_west, at(6, 4)))
+  expect promise(other_flute) == (0, 2, 0, 0) and other_flute.gust == 0
+
+  other_reed = advice_for(6, "fdakffacqdcaatbeacohbcaogbbahgecame", pinned: [at(6, 1)])
+  expect other_reed.step == :move(tower(:reed, 62, :north_west, at(5, 1)), at(6, 3))
+  expect promise(other_reed) == (0, 2, 0, 0) and other_reed.gust == 4
+}
+
+test "he lends no tower onto a pinned one's plot, and none in place of a pinned one" {
+  elsewhere = advice_for(3, "ebbmbdbbmefbbihccbhgcbbka", pinned: [at(3, 3)])
+  expect elsewhere.step == :lend(tower(:horn, 69, :south_west, at(3, 1)), none)
+  expect elsewhere.after == Counts { missing: 2, howls: 0 }
+
+  // The E4 flute at column 5, row 1 is newer than the reed that goes, but it's his.
+  older = advice_for(5, "fbcofebadgcdafddccmeeaakecccha", pinned: [at(3, 3)])
+  expect older.step
+    == :lend(tower(:reed, 69, :north_west, at(4, 1)), tower(:reed, 64, :south, at(4, 3)))
+}
+
+test "if his whole plan stands, he pulls down the newest that isn't pinned, or asks for a pin" {
+  code = "bcakfcbamgebaohfdahcfaaac"
+  (older, newer) = (tower(:flute, 67, :east, at(6, 4)), tower(:flute, 74, :east, at(6, 1)))
+  expect advice_for(1, code, pinned: [newer.plot]).step == :pull_down(older)
+  expect reply_for(1, code, [older.plot, newer.plot]) == :unpin(newer)
+}
+
+test "he raises nothing to shelter a pinned howler, if he'd pull it down at the next ask" {
+  (code, howler) = ("bcakfcbamgebaohdaaag", tower(:flute, 74, :west, at(4, 1)))
+  night = calendar.night_for(1)
+  expect best_change(night, built(night, code), [howler]) is some(:raise(_))
+  expect reply_for(1, code, [howler.plot]) == :unpin(howler)
+}
+
+test "he asks for a pin if his last tower's plot is pinned, or if he has no pipe to lend with" {
+  expect reply_for(1, "bcakbcbamgebaohcaakf", [at(2, 3)])
+    == :unpin(tower(:flute, 64, :north_east, at(2, 3)))
+
+  night = calendar.night_for(5)
+  full = built(night, "fbcofebadgcdafddccmeeaakecccha")
+  expect reply(night, full, full.towers) == :unpin(tower(:reed, 69, :north, at(3, 3)))
+}
+
+test "pins don't keep him from saying that three stars are there" {
+  expect reply_for(1, "caakfcbamgebaoh", [at(3, 1), at(3, 2)]) == :let_the_storm_in
 }

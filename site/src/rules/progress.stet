@@ -4,7 +4,7 @@
 import ./compass { Point }
 import ./faults { total_faults }
 import ./headland { Headland, Tower }
-import ./keeper { after, next_step }
+import ./keeper { after, next_step, reply }
 import ./land { Plot }
 import ./matching { Note }
 import ./night { Night }
@@ -20,10 +20,10 @@ spec fn belongs_to(night: Night, headland: Headland) -> Bool {
 }
 
 // His step is never refused, and never touches one of his towers.
-pub proof fn his_step_is_safe(night: Night, headland: Headland, step: Step) {
+pub proof fn his_step_is_safe(night: Night, headland: Headland, pins: [Tower], step: Step) {
   require night.allows(night.keepers_plan),
     belongs_to(night, headland),
-    next_step(night, headland) == step
+    next_step(night, headland, pins) == step
   claim step.fits(headland)
   claim if step.new_tower() is some(tower) { night.kinds.has(tower.pipe.kind) }
   claim if step.old_tower() is some(tower) { not night.keepers_plan.has(tower) }
@@ -39,7 +39,7 @@ proof fn the_rest_stay(towers: [Tower], step: Step) {
 }
 
 // If every tower is his, there's a pipe to spare, and if none is lacking he has nothing to say. So
-// he always finds a tower to replace or pull down when he needs one.
+// with nothing pinned, he always finds a tower to replace or pull down when he needs one.
 pub proof fn his_own_towers_are_enough(night: Night, headland: Headland, his: Headland) {
   require his.land == night.land, his.towers == night.keepers_plan, night.stars(his) == 3
   require belongs_to(night, headland), every tower in headland.towers { his.towers.has(tower) }
@@ -91,36 +91,47 @@ spec fn faults_to_mend(night: Night, headland: Headland) -> Int {
 }
 
 // Each step stands another of his towers, or else lowers the faults, or else removes a tower.
-proof fn each_step_gets_nearer(night: Night, now: Headland, step: Step, next: Headland) {
+proof fn each_step_gets_nearer(
+  night: Night,
+  now: Headland,
+  pins: [Tower],
+  step: Step,
+  next: Headland,
+) {
   require night.allows(night.keepers_plan), belongs_to(night, now)
-  require next_step(night, now) == step, identical(after(now, step), next)
+  require next_step(night, now, pins) == step, identical(after(now, step), next)
   claim belongs_to(night, next)
   claim (lacking(night.keepers_plan, next.towers), faults_to_mend(night, next), next.towers.size)
     < (lacking(night.keepers_plan, now.towers), faults_to_mend(night, now), now.towers.size)
 
-  his_step_is_safe(night, now, step)
+  his_step_is_safe(night, now, pins, step)
   the_rest_stay(now.towers, step)
   fewer_are_lacking(night.keepers_plan, now.towers, next.towers)
 }
 
 // A builder who does as he says, again and again, gets to the end, and has three stars there.
-pub fn obey(night: Night, towers: [Tower]) -> Headland {
+pub fn obey(night: Night, towers: [Tower], pinned: [Tower]) -> Headland {
   proved require night.allows(night.keepers_plan)
   claim terminates
   claim night.stars(result) == 3
 
-  var headland = night.build(towers)
-  while next_step(night, headland) is some(step) {
+  var headland = night.build(towers), pins: List<Tower> = pinned
+  loop {
     decreases (
+      pins.size,
       lacking(night.keepers_plan, headland.towers),
       faults_to_mend(night, headland),
       headland.towers.size,
     )
 
-    next = after(headland, step)
-    proof each_step_gets_nearer(night, headland, step, next)
-    headland = next
+    match reply(night, headland, pins) {
+      :let_the_storm_in => return headland
+      :unpin(tower) => pins = pins.filter(other => other != tower)
+      :advice(advice) => {
+        next = after(headland, advice.step)
+        proof each_step_gets_nearer(night, headland, pins, advice.step, next)
+        headland = next
+      }
+    }
   }
-
-  headland
 }

@@ -88,9 +88,11 @@ pub fn Step.make(self, edit headland: Headland) {
   }
 }
 
-pub spec fn Step.is_single_change(self, night: Night, headland: Headland) -> Bool {
-  is_free =
-    @old_tower() is some(tower) and headland.towers.has(tower) and not night.keepers_plan.has(tower)
+pub spec fn Step.is_single_change(self, night: Night, headland: Headland, pins: [Tower]) -> Bool {
+  is_free = @old_tower() is some(tower)
+    and headland.towers.has(tower)
+    and not night.keepers_plan.has(tower)
+    and not pins.has(tower)
   match self {
     :pull_down(_) | :turn(_, _) | :cut(_, _) => is_free
     :swap(_, kind) => is_free and night.kinds.has(kind)
@@ -102,12 +104,13 @@ pub spec fn Step.is_single_change(self, night: Night, headland: Headland) -> Boo
   }
 }
 
-// Every change to one tower that isn't the keeper's, and every tower that could be raised. They're
-// in the order that settles a tie: by the kind of change, and then from the oldest tower.
-pub fn single_changes(night: Night, headland: Headland) -> List<Step> {
-  claim every step in result { step.is_single_change(night, headland) }
+// Every change to one tower that's neither the keeper's nor pinned, and every tower that could be
+// raised. They're in the order that settles a tie: by the kind of change, and then from the oldest
+// tower.
+pub fn single_changes(night: Night, headland: Headland, pins: [Tower]) -> List<Step> {
+  claim every step in result { step.is_single_change(night, headland, pins) }
   claim every step: Step {
-    if step.is_single_change(night, headland) { result.has(step) }
+    if step.is_single_change(night, headland, pins) { result.has(step) }
   }
 
   claim every later, step in result {
@@ -116,7 +119,8 @@ pub fn single_changes(night: Night, headland: Headland) -> List<Step> {
     }
   }
 
-  others = headland.towers.filter(tower => not night.keepers_plan.has(tower))
+  others =
+    headland.towers.filter(tower => not night.keepers_plan.has(tower) and not pins.has(tower))
   vacant = headland.land.turf.filter(plot => headland.is_vacant(plot))
   has_spare_pipe = headland.towers.size < headland.allowance
   others.map(tower => Step.pull_down(tower))

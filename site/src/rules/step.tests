@@ -38,6 +38,6 @@ test "the single changes leave out the keeper's towers, and raise none without a
   (code, others, vacant, spare) =
     each(("", 0, 18, 1), ("bbaag", 1, 11, 1), ("bbaagcbahe", 2, 10, 0))
   headland = on_third_night(if code.is_empty() { "" } else { his + code })
-  expect single_changes(night, headland).size
+  expect single_changes(night, headland, []).size
     == others * (1 + 8 + 20 + 2 + vacant) + spare * vacant * 2 * 20 * 8
 }

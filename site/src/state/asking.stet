@@ -48,7 +48,7 @@ pub fn ask() {
 }
 
 fn nudge() {
-  found = keeper.advise(workshop.night, workshop.built)
+  found = keeper.advise(workshop.night, workshop.built, [])
   @latest = Answer { number: workshop.number, towers: workshop.built.towers, advice: found }
   advice = found else return
   if not advice.step.adds_a_tower() { workshop.select(advice.step.plot()) }
