@@ -8,6 +8,7 @@
   --song: #ffd782;
   --howl: #ff8178;
   --chalk: #7fe3ff;
+  --pin: #ff9be0;
   --panel: #131d33;
   --well: #0c1425;
   --edge: #293859;

@@ -1,6 +1,6 @@
 // What the keeper says, marks and does.
 import test_tabs { BrowserTab, css, open_tab }
-import ./helpers { Ear, advice, ask_twice, play_storm, raise, towers }
+import ./helpers { Ear, advice, ask_twice, link, play_storm, raise, towers }
 import ./sound/speaker { Speaker }
 
 with test_tabs, Speaker = Ear {}
@@ -128,12 +128,6 @@ test "he pulls down spare towers, and leaves the chosen gust alone" {
   }
 
   expect towers(tab).sorted() == ["C4", "D4", "E4"] and tab.count(selected) == 0
-}
-
-// The towers from the oldest to the newest, as a link gives them.
-fn link(tab: BrowserTab) -> Text {
-  tab.click("Copy a link to these towers")
-  "/?{tab.copied()?.cut('?').1 else panic("no link was copied")}"
 }
 
 test "he lends a tower, and one Undo takes back the whole of that" {

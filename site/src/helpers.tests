@@ -54,3 +54,14 @@ pub fn go_to(tab: BrowserTab, title: Str) {
   tab.click(css("#nights"))
   tab.click(css("[role=option]", showing: title))
 }
+
+pub fn pin(tab: BrowserTab, column: Int, row: Int) {
+  select(tab, column, row)
+  tab.press("n")
+}
+
+// The towers from the oldest to the newest, as a link gives them.
+pub fn link(tab: BrowserTab) -> Text {
+  tab.click("Copy a link to these towers")
+  "/?{tab.copied()?.cut('?').1 else panic("no link was copied")}"
+}

@@ -1,6 +1,6 @@
 // What has to be on the screen together, and what must never be covered.
 import test_tabs { BoundingBox, BrowserTab, css, open_blank_tab }
-import ./helpers { Ear, advice, ask_twice, play_storm, select }
+import ./helpers { Ear, advice, ask_twice, pin, play_storm, select }
 import ./rules/calendar
 import ./rules/headland { Tower }
 import ./rules/night { Night }
@@ -181,4 +181,39 @@ test "asking brings the picture back onto a phone that was scrolled down to the 
   for _ in 0..2 { tab.press("k") }
   stage = tab.bounding_box(css(".stage"))
   expect stage.y >= 0.0 and stage.y + stage.height <= 800.0
+}
+
+test "a pin is clear of its tower's notes and grip, from the shortest pipe to the longest" {
+  (width, height) = each((1366, 768), (390, 800))
+
+  // This flute is sounding, so it has a note above it too.
+  tab = open_at(width, height, "/?night=1&towers=fca{each("a", "b", "t")}f")
+  pin(tab, 6, 3)
+  box = tab.bounding_box(css(".pin"))
+  others = tab.bounding_boxes(css(".base-note, .sound text, .grip"))
+  expect others.size == 3 and others.filter(other => other.overlaps(box)) == []
+  expect_on_screen(tab, F64(width), F64(height), [".pin"])
+}
+
+test "a small laptop shows five pins, the workbench with Pin, and the whole score" {
+  tab = open_at(1366, 768, "/?night=4&towers=caafdedbkedabhffcbfgebbmhfabic")
+  for (column, row) in [(3, 1), (5, 4), (6, 3), (5, 2), (6, 1)] { pin(tab, column, row) }
+  play_storm(tab)
+  expect tab.count(css(".pin")) == 5 and tab.attribute("Pin", "aria-pressed") == "true"
+  expect_on_screen(tab, 1366.0, 768.0, laptop_parts + [".pin", ".pin-toggle"])
+}
+
+test "in any window, Pin and Pull down are on the title's line, and within the workbench" {
+  tab = open_at(1280, 800, "/?night=1&towers=fcaif")
+  select(tab, 6, 3)
+  for width in [320, 390, 600, 960, 1366] {
+    tab.resize(width, 768)
+    (bench, title) = (tab.bounding_box(css("aside")), tab.bounding_box(css("aside hgroup")))
+    expect tab.bounding_box(css("aside header")).height == title.height and title.height < 45.0
+    for button in tab.bounding_boxes(css("aside header button")) {
+      expect not button.overlaps(title) and button.x + button.width < bench.x + bench.width
+    }
+
+    expect not tab.overflows_horizontally(css("html"))
+  }
 }

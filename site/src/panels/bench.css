@@ -17,7 +17,12 @@ footer, header, .caption { display: flex; align-items: center; justify-content: 
 footer { margin-top: auto; font-size: 0.87rem; color: var(--muted-foreground) }
 footer span { margin-right: auto }
 h2, .title { font-size: 1.3rem; line-height: 1.1; color: var(--song) }
-hgroup { display: grid; gap: 0 }
+
+/* The buttons are beside the title, and the line under it may run on beneath them. */
+header { align-items: start; gap: 6px }
+hgroup { display: grid; flex: 1; gap: 0; width: 0; white-space: nowrap }
+header button { margin-top: -3px; padding-inline: 6px }
+.pin-toggle[aria-pressed="true"] { background: var(--pin); color: var(--well) }
 
 .steps { display: grid; gap: 14px; margin: 6px 0; padding-left: 1.4rem; color: #b4c0d8 }
 .steps b, .steps li::marker { color: var(--song); font-weight: 600 }

@@ -101,6 +101,15 @@ view TowerControls(tower: Tower) {
         <h2>{tower.pipe.title()}</h2>
         <small>"Shelters {wind.wake_of(tower.pipe).with_noun("plot", "plots")} downwind"</small>
       </hgroup>
+      <button
+        class="ghost small pin-toggle"
+        aria-pressed={workshop.pins.has(tower)}
+        aria-keyshortcuts="N"
+        on.click={workshop.toggle_pin()}
+      >
+        <Icon name={icons.pin}/>
+        "Pin"
+      </button>
       <button class="ghost small" on.click={workshop.pull_down()}>
         <Icon name={icons.trash}/>
         "Pull down"

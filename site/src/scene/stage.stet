@@ -9,7 +9,7 @@ import ../state/storm
 import ../state/workshop
 import ./projection { flat, height, width }
 import ./scenery { Scenery }
-import ./towers { Crag, Grip, Metals, TowerPicture }
+import ./towers { Crag, Grip, Metals, Pin, TowerPicture }
 import ./weather { Weather }
 
 fn placed(plot: Plot) -> Text { "translate({projection.center(plot).text()})" }
@@ -54,7 +54,8 @@ view Turf(plot: Plot) {
   live tower = workshop.headland.tower_at(plot)
   live is_sheltered = @knots < @gust.knots
   live label = if @tower is some(tower) {
-    "{tower.pipe.title()} facing {tower.mouth.title}, {plot.name()}"
+    pinned = if workshop.pins.has(tower) { ", pinned" } else { "" }
+    "{tower.pipe.title()} facing {tower.mouth.title}{pinned}, {plot.name()}"
   } else {
     "Turf, {plot.name()}, {@knots.with_noun("knot", "knots")}"
       + if @is_sheltered { ", sheltered" } else { "" }
@@ -106,6 +107,7 @@ view Standing(reading: Reading) {
   <g class="tower" transform="translate({dragging.foot_of(tower.plot).text()})">
     <g on.pointerdown={dragging.grab(tower, :body, event)} on.pointermove={}>
       <TowerPicture reading={reading} time={workshop.time}/>
+      if workshop.pins.has(tower) { <Pin/> }
     </g>
     if workshop.selected == tower {
       <g on.pointerdown={dragging.grab(tower, :grip, event)} on.pointermove={}>

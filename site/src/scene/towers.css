@@ -8,6 +8,8 @@
 .mouth.sounding { fill: #ffb43c }
 .grip { fill: #121726; cursor: ns-resize }
 .grip circle { fill: var(--song); stroke: transparent; stroke-width: 10 }
+.pin { fill: var(--pin); stroke: #0b1326; stroke-width: 1.2; stroke-linejoin: round }
+.needle { stroke: white; stroke-width: 2 }
 .rock { fill: #4a556e }
 .rock.lit { fill: #727e98 }
 .rock.unlit { fill: #323a51 }

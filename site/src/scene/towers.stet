@@ -114,6 +114,15 @@ pub view Grip(fitted: Pipe) {
   </g>
 }
 
+// It's stuck in low on the right, below even the shortest pipe's grip, and above the base note. On
+// the left, a tall tower in the next row would hide it.
+pub view Pin() {
+  <g class="pin" transform="translate(9 -17) rotate(50)">
+    <path class="needle" d="M0 0v-9"/>
+    <path d="M-7-8h14l-4-5v-5l3-4h-12l3 4v5z"/>
+  </g>
+}
+
 pub view Crag() {
   <ellipse class="shadow" cx="8" cy="9" rx="42" ry="12"/>
   <path class="rock" d="M-34 8l9-30l12-8l7-26l17 6l9 28l9 5l7 26l-32 8z"/>

@@ -13,6 +13,7 @@ pub type Action =
   | lengthen(Int)
   | turn(Int)
   | move(Point)
+  | pin
   | pull_down
   | let_go
   | undo
@@ -31,6 +32,7 @@ pub const all: List<Command<Action>> = [
   Command { id: :move(:west), label: "Move west", keys: "a" },
   Command { id: :move(:south), label: "Move south", keys: "s" },
   Command { id: :move(:east), label: "Move east", keys: "d" },
+  Command { id: :pin, label: "Pin or unpin the tower", keys: "n" },
   Command { id: :pull_down, label: "Pull the tower down", keys: "x" },
   Command { id: :let_go, label: "Let go, and close the advice", keys: "escape" },
   Command { id: :undo, label: "Undo", keys: "mod+z" },
@@ -50,6 +52,7 @@ pub fn press(key: KeyEvent) -> ignorable Bool {
     :lengthen(marks) => workshop.lengthen(marks)
     :turn(steps) => workshop.turn(steps)
     :move(toward) => workshop.move_toward(toward)
+    :pin => if not key.repeat { workshop.toggle_pin() }
     :pull_down => workshop.pull_down()
     :let_go => {
       workshop.select(none)

@@ -1,4 +1,5 @@
-// The night that's being worked on, its towers, and the tower and the gust that are picked out.
+// The night that's being worked on, its towers and their pins, and the tower and the gust that are
+// picked out.
 import storage
 import extra/undo
 import widgets/toasts
@@ -15,7 +16,7 @@ import ../rules/step { Step }
 const new_pipe_note = 67
 
 live saved_number = storage.slot<NightNumber>("night", 1)
-live saved = storage.slot("logbook", Logbook(), on.outside_change: @being_cut = none)
+live saved = storage.slot("logbook", Logbook(), on.outside_change: follow_other_tab())
 
 // Each tab can be on its own night, so the saved number is only where a visit begins.
 pub var number: NightNumber = @saved_number.value
@@ -36,6 +37,9 @@ var being_cut: Plot? = none
 // While its length is dragged, the selected pipe is shown and heard at this cut. That's neither
 // saved nor a step until it's kept, and any other work on the towers keeps it first.
 pub var trial: Cut? = none
+
+// The towers that the keeper has to leave alone. All of them stand.
+pub var pins: List<Tower> = []
 
 pub live progress = @saved.value
 pub live night = calendar.night_for(@number)
@@ -82,8 +86,17 @@ table explain(refusal: Refusal) -> Str {
 
 pub fn open(number: NightNumber) {
   select(none)
+  if number != @number { @pins.clear() }
   (@number, @time) = (number, 0)
   @saved_number.set(number)
+}
+
+// This is done at each change, and not by a task, since one key can keep a cut and also undo it.
+fn drop_loose_pins() { @pins = @pins.filter(tower => @built.towers.has(tower)) }
+
+fn follow_other_tab() {
+  @being_cut = none
+  drop_loose_pins()
 }
 
 // The next cut will be a step of its own.
@@ -109,6 +122,7 @@ fn save(towers: List<Tower>, history: History) -> ignorable Bool {
 
   @trails[tonight] = Trail { history, towers }
   @change_count += 1
+  drop_loose_pins()
   finish_cutting()
   true
 }
@@ -220,6 +234,12 @@ pub fn move_toward(point: Point) {
 pub fn pull_down() {
   tower = @selected else return
   change(it => it.pull_down(tower.plot))
+}
+
+pub fn toggle_pin() {
+  keep_trial()
+  tower = copy @selected else return
+  if @pins.has(tower) { @pins.retain(other => other != tower) } else { @pins.push(tower) }
 }
 
 pub fn take_step(step: Step) {
