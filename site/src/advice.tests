@@ -23,7 +23,16 @@ fn expect_no_advice(tab: BrowserTab) {
   expect advice(tab) == [] and not tab.is_visible("Do it") and tab.count(css(".chalk")) == 0
 }
 
-type Pastime = gust | tower | storm | tune | handbook | night_list | tab_elsewhere | tab_plays
+type Pastime =
+  | gust
+  | tower
+  | storm
+  | tune
+  | handbook
+  | night_list
+  | idle_n
+  | tab_elsewhere
+  | tab_plays
 
 test "the advice stays while the towers do, and Do it still changes the tower that he named" {
   tab = advised_tab()
@@ -40,6 +49,11 @@ test "the advice stays while the towers do, and Do it still changes the tower th
       tab.click(css("#nights"))
       tab.press("escape")
     }
+    :idle_n => {
+      // This lets go of the tower, as Escape would, but keeps the advice.
+      go_to(tab, "Drunken Sailor")
+      tab.press("n")
+    }
     :tab_elsewhere => raise(open_tab("/?night=1"), 3, 3)
     :tab_plays => play_storm(open_tab("/"))
   }
@@ -51,7 +65,7 @@ test "the advice stays while the towers do, and Do it still changes the tower th
   expect tab.texts(css(".verdict .star-row")) == ["★★★"]
 }
 
-type Ending = turn | cut | undo | clear | other_tab | other_night | button | escape
+type Ending = turn | cut | undo | clear | other_tab | other_night | button | escape | pin
 
 test "the advice goes for good, even if the same towers come back, and the next ask is a nudge" {
   tab = advised_tab()
@@ -74,6 +88,7 @@ test "the advice goes for good, even if the same towers come back, and the next 
     :other_night => go_to(tab, "Frère Jacques")
     :button => tab.click("Close the advice")
     :escape => tab.press("escape")
+    :pin => tab.click("Pin")
   }
 
   expect_no_advice(tab)
@@ -81,6 +96,7 @@ test "the advice goes for good, even if the same towers come back, and the next 
     :turn | :cut | :clear => tab.click("Undo")
     :undo => tab.click("Redo")
     :other_night => go_to(tab, "Drunken Sailor")
+    :pin => tab.click("Pin")
     :other_tab | :button | :escape => {}
   }
 

@@ -65,3 +65,10 @@ pub fn link(tab: BrowserTab) -> Text {
   tab.click("Copy a link to these towers")
   "/?{tab.copied()?.cut('?').1 else panic("no link was copied")}"
 }
+
+// The picture and a screen reader have to agree.
+pub fn expect_pins(tab: BrowserTab, names: [Str]) {
+  expect tab.count(css(".pin")) == names.size
+  expect tab.count(css("[aria-label*=pinned]")) == names.size
+  for name in names { expect tab.is_visible(name) }
+}

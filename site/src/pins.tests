@@ -1,6 +1,6 @@
 // When a pin goes on, when it stays and when it comes off.
 import test_tabs { BrowserTab, css, open_tab }
-import ./helpers { Ear, go_to, link, pin, select, towers }
+import ./helpers { Ear, expect_pins, go_to, link, pin, select, towers }
 import ./sound/speaker { Speaker }
 import ./state/dragging { Handle }
 
@@ -9,13 +9,6 @@ with test_tabs, Speaker = Ear {}
 const two_e_flutes = "/?night=1&towers=faakfcbamgdbaohecaohfdakf"
 const back_flute = "E4 flute facing south-west, pinned, column 6, row 1"
 const front_flute = "E4 flute facing south-west, pinned, column 6, row 4"
-
-// The picture and a screen reader have to agree.
-fn expect_pins(tab: BrowserTab, names: [Str]) {
-  expect tab.count(css(".pin")) == names.size
-  expect tab.count(css("[aria-label*=pinned]")) == names.size
-    and names.all(it => tab.is_visible(it))
-}
 
 // The flute at the back is left selected.
 fn both_pinned() -> BrowserTab {

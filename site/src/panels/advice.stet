@@ -1,7 +1,7 @@
 // What the keeper says when he's asked for a step.
 import icons { Icon }
 import ../rules/headland { Tower }
-import ../rules/keeper { Advice, Counts }
+import ../rules/keeper { Advice, Counts, Reply }
 import ../rules/pipe { Pipe }
 import ../rules/pitch
 import ../rules/step { Step }
@@ -79,7 +79,7 @@ pub view AdviceCard() {
       tabindex="-1"
     >
       <div class="words" role="status">
-        if asking.answer is some(answer) { <Words key={answer.asks} advice={answer.advice}/> }
+        if asking.answer is some(answer) { <Words key={answer.asks} reply={answer.reply}/> }
       </div>
       if asking.answer is not none { <Replies/> }
     </div>
@@ -98,16 +98,19 @@ view Replies() {
   </div>
 }
 
-view Words(advice: Advice?) {
+view Words(reply: Reply) {
   if asking.told is some(told) {
     <p>{instruction(told.step)}</p>
     <p class="aside">
       "That takes {tally(told.before)} to {tally(told.after)}."
       if told.step is :lend(_, _) { " Things may get worse first." }
     </p>
-  } else if advice is some(hinted) {
+  } else if reply is :advice(hinted) {
     <p>{nudge(hinted)}</p>
     <p class="aside">"Ask me again for the whole step."</p>
+  } else if reply is :unpin(tower) {
+    <p>"I can do no more with your pins in."</p>
+    <p class="aside">"Unpin {the(tower)}, and ask me again."</p>
   } else {
     <p>"Now let the storm in."</p>
   }

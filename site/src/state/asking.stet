@@ -1,20 +1,21 @@
 // What the keeper has been asked, and has said, about the towers that stand.
 import ../rules/calendar { NightNumber }
 import ../rules/headland { Tower }
-import ../rules/keeper { Advice }
+import ../rules/keeper { Advice, Reply }
 import ../rules/land { Plot }
 import ./storm
 import ./workshop
 
-// There's no advice if the towers would earn three stars. The first ask gets only a nudge.
-pub data Answer { number: NightNumber, towers: List<Tower>, advice: Advice?, asks: Int = 1 }
+// If the reply is advice, the first ask gets only a nudge.
+pub data Answer { number: NightNumber, towers: List<Tower>, pins: List<Tower>, reply: Reply, asks: Int = 1 }
 
 var latest: Answer? = none
 
-// An answer is good only for the night and the towers that it was given for.
+// An answer is good only for the night, the towers and the pins that it was given for.
 pub live answer: Answer? = if @latest is some(given)
     and given.number == workshop.number
-    and given.towers == workshop.built.towers {
+    and given.towers == workshop.built.towers
+    and given.pins == workshop.pins {
   given
 } else {
   none
@@ -28,9 +29,13 @@ task forget_old_answer {
 }
 
 // The advice, once he has told the whole of it.
-pub live told: Advice? = if @answer is some(given) and given.asks > 1 { given.advice } else { none }
+pub live told: Advice? = if @answer is some(given) and given.asks > 1 and given.reply is :advice(advice) { advice } else { none }
 
-pub live marked: Plot? = @answer?.advice?.step.plot()
+pub live marked: Plot? = match @answer?.reply {
+  some(:advice(advice)) => advice.step.plot()
+  some(:unpin(tower)) => tower.plot
+  some(:let_the_storm_in) | none => none
+}
 
 pub live destination: Plot? = if @told?.step is some(:move(_, plot)) { plot } else { none }
 
@@ -48,11 +53,16 @@ pub fn ask() {
 }
 
 fn nudge() {
-  found = keeper.advise(workshop.night, workshop.built, [])
-  @latest = Answer { number: workshop.number, towers: workshop.built.towers, advice: found }
-  advice = found else return
-  if not advice.step.adds_a_tower() { workshop.select(advice.step.plot()) }
-  if advice.gust is some(time) { workshop.pick_gust(time) }
+  reply = keeper.reply(workshop.night, workshop.built, workshop.pins)
+  @latest = Answer { number: workshop.number, towers: workshop.built.towers, pins: workshop.pins, reply }
+  match reply {
+    :advice(advice) => {
+      if not advice.step.adds_a_tower() { workshop.select(advice.step.plot()) }
+      if advice.gust is some(time) { workshop.pick_gust(time) }
+    }
+    :unpin(tower) => workshop.select(tower.plot)
+    :let_the_storm_in => {}
+  }
 }
 
 pub fn do_it() {
