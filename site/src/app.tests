@@ -28,6 +28,16 @@ test "the handbook explains the keeper's advice, and lists its key" {
   expect advice(tab) == []
 }
 
+test "the handbook explains pins and lists their key, and is whole on a laptop or a tablet" {
+  tab = open_tab("/")
+  (width, height) = each((1280, 800), (768, 1024))
+  tab.resize(width, height)
+  tab.click("How to play")
+  expect tab.is_visible("Pins") and tab.has_text(css(".handbook dl"), "Pin or unpin the tower")
+  (book, pages) = (tab.bounding_box(css(".handbook")), tab.bounding_box(css(".pages")))
+  expect pages.y + pages.height + 20.0 <= book.y + book.height
+}
+
 test "a laptop shows the headland, the bench and the whole score at once" {
   tab = open_tab("/")
   go_to(tab, each("Frère Jacques", "Drunken Sailor"))

@@ -64,5 +64,11 @@ view Rules() {
       "get worse first. Once his whole plan stands, he pulls down the rest. Keep doing as he says, "
       "and the storm will give you three stars."
     </p>
+    <h3>"Pins"</h3>
+    <p>
+      "Select a tower and press “Pin”, and the keeper leaves it alone. If that leaves him no step, "
+      "he asks you to unpin one. You can still change a pinned tower, but its pin then comes off, "
+      "and Undo doesn't bring it back. Pins stay in this tab, until you reload or open another night."
+    </p>
   </div>
 }
