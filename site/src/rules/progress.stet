@@ -4,7 +4,7 @@
 import ./compass { Point }
 import ./faults { total_faults }
 import ./headland { Headland, Tower }
-import ./keeper { after, next_step, reply }
+import ./keeper { Advice, after, next_step, reply }
 import ./land { Plot }
 import ./matching { Note }
 import ./night { Night }
@@ -27,6 +27,44 @@ pub proof fn his_step_is_safe(night: Night, headland: Headland, pins: [Tower], s
   claim step.fits(headland)
   claim if step.new_tower() is some(tower) { night.kinds.has(tower.pipe.kind) }
   claim if step.old_tower() is some(tower) { not night.keepers_plan.has(tower) }
+}
+
+// "Do it" leaves each pinned tower standing, with the same plot, pipe and mouth.
+pub proof fn pinned_towers_stay(night: Night, headland: Headland, pins: [Tower], advice: Advice) {
+  require night.allows(night.keepers_plan), belongs_to(night, headland)
+  require reply(night, headland, pins) == :advice(advice)
+  claim every tower in headland.towers {
+    if pins.has(tower) { after(headland, advice.step).towers.has(tower) }
+  }
+
+  his_step_is_safe(night, headland, pins, advice.step)
+  the_rest_stay(headland.towers, advice.step)
+}
+
+// He never asks for a pin in vain: with that one off, he has a step to give.
+pub proof fn unpinning_frees_a_step(
+  night: Night,
+  headland: Headland,
+  pins: [Tower],
+  tower: Tower,
+  rest: [Tower],
+) {
+  require reply(night, headland, pins) == :unpin(tower), not rest.has(tower)
+  require every other in rest { pins.has(other) }
+  claim headland.towers.has(tower) and next_step(night, headland, rest) is not none
+
+  // The step that he'd give with nothing pinned is open to him again.
+  if next_step(night, headland, []) is some(step) {
+    if night.keepers_plan.all(his => headland.towers.has(his)) {
+      prove keeper.is_newest_other(night, headland, rest, tower)
+      prove next_step(night, headland, rest) == step
+    } else if any other: Step { keeper.helps(night, headland, [], other) } {
+      prove keeper.helps(night, headland, rest, step)
+    } else {
+      prove keeper.is_loan(night, headland, [], step)
+      prove keeper.is_loan(night, headland, rest, step)
+    }
+  }
 }
 
 proof fn the_rest_stay(towers: [Tower], step: Step) {
@@ -109,7 +147,8 @@ proof fn each_step_gets_nearer(
   fewer_are_lacking(night.keepers_plan, now.towers, next.towers)
 }
 
-// A builder who does as he says, again and again, gets to the end, and has three stars there.
+// A builder who does as he says, again and again, gets to the end, and has three stars there. That
+// includes taking off a pin when he asks.
 pub fn obey(night: Night, towers: [Tower], pinned: [Tower]) -> Headland {
   proved require night.allows(night.keepers_plan)
   claim terminates

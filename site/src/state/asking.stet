@@ -7,7 +7,13 @@ import ./storm
 import ./workshop
 
 // If the reply is advice, the first ask gets only a nudge.
-pub data Answer { number: NightNumber, towers: List<Tower>, pins: List<Tower>, reply: Reply, asks: Int = 1 }
+pub data Answer {
+  number: NightNumber,
+  towers: List<Tower>,
+  pins: List<Tower>,
+  reply: Reply,
+  asks: Int = 1,
+}
 
 var latest: Answer? = none
 
@@ -29,7 +35,13 @@ task forget_old_answer {
 }
 
 // The advice, once he has told the whole of it.
-pub live told: Advice? = if @answer is some(given) and given.asks > 1 and given.reply is :advice(advice) { advice } else { none }
+pub live told: Advice? = if @answer is some(given)
+    and given.asks > 1
+    and given.reply is :advice(advice) {
+  advice
+} else {
+  none
+}
 
 pub live marked: Plot? = match @answer?.reply {
   some(:advice(advice)) => advice.step.plot()
@@ -54,7 +66,13 @@ pub fn ask() {
 
 fn nudge() {
   reply = keeper.reply(workshop.night, workshop.built, workshop.pins)
-  @latest = Answer { number: workshop.number, towers: workshop.built.towers, pins: workshop.pins, reply }
+  @latest = Answer {
+    number: workshop.number,
+    towers: workshop.built.towers,
+    pins: workshop.pins,
+    reply,
+  }
+
   match reply {
     :advice(advice) => {
       if not advice.step.adds_a_tower() { workshop.select(advice.step.plot()) }
