@@ -8,14 +8,22 @@ const browser = await launch(process.env.SITE);
 after(() => browser.close());
 
 // This runs in the page. It does as he says to the end, and times each ask until it has been drawn.
-async function follow() {
+async function follow(isPinned) {
   const click = async (selector) => {
     const start = performance.now();
-    document.querySelector(selector).click();
+    document.querySelector(selector).dispatchEvent(new MouseEvent("click", { bubbles: true }));
     await new Promise((resolve) => requestAnimationFrame(() => setTimeout(resolve)));
     return performance.now() - start;
   };
 
+  if (isPinned) {
+    for (const plot of document.querySelectorAll(".turf[aria-label*=facing]")) {
+      await click(`[aria-label="${plot.ariaLabel}"]`);
+      await click(".pin-toggle");
+    }
+  }
+
+  const pins = document.querySelectorAll(".pin").length;
   const words = () => document.querySelector(".keeper [role=status] p");
   const times = [];
   let isRepeated = true;
@@ -26,11 +34,12 @@ async function follow() {
     const said = words();
     await click("#ask");
     isRepeated &&= words() !== said && words().textContent === said.textContent;
-    if (!document.querySelector(".keeper .primary")) break;
-    await click(".keeper .primary");
+    if (document.querySelector(".keeper .primary")) await click(".keeper .primary");
+    else if (document.querySelector(".selected .chalk")) await click(".pin-toggle");
+    else break;
   }
 
-  return { slowest: Math.max(...times), isRepeated, last: words().textContent };
+  return { slowest: Math.max(...times), isRepeated, pins, last: words().textContent };
 }
 
 // He has most to try with one pipe to spare and no tower of his own, as in the last three.
@@ -44,9 +53,18 @@ const addresses = [
   "/?night=8&towers=facadfbccdfccidfdcededcddcdchdbdcdd",
 ];
 
-for (const address of addresses) {
-  test(`from ${address}, he answers each ask afresh and within a second`, async (context) => {
-    const { slowest, isRepeated, last } = await browser.visit(address, "", `(${follow})()`);
+// He searches twice when pins leave him no step, so those three are also tried with all pinned.
+const starts = [
+  ...addresses.map((address) => [address, false]),
+  ...addresses.slice(-3).map((address) => [address, true]),
+];
+
+for (const [address, isPinned] of starts) {
+  const start = isPinned ? `${address}, all pinned` : address;
+  test(`from ${start}, he answers each ask afresh and within a second`, async (context) => {
+    const script = `(${follow})(${isPinned})`;
+    const { slowest, isRepeated, pins, last } = await browser.visit(address, "", script);
+    assert.equal(pins >= 7, isPinned);
     context.diagnostic(`the slowest ask took ${Math.round(slowest)} ms`);
     assert.equal(last, "Now let the storm in.");
     assert.ok(isRepeated);
