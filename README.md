@@ -48,8 +48,9 @@ A raised or lent tower is the newest, and a changed one keeps its age.
   missing notes and howls before and after. "Do it" makes and saves that step, as one Undo step of
   its own, and selects the changed or new tower.
 - Asking stops a storm or the tune, and leaves the towers, Undo and Redo alone.
-- The advice goes when the towers change, here or in another tab, when another night opens, or at
-  its button or Escape. Picking a gust or a tower, or playing a storm, keeps it.
+- The advice goes when the towers change, here or in another tab, when a pin goes on or off, when
+  another night opens, or at its button or Escape. Picking a gust or a tower, or playing a storm,
+  keeps it.
 - He answers within a second, by keyboard too, and a screen reader is told what he says.
 - The advice covers no tower or plot. At 1366 by 768, the picture, the workbench and the whole score
   fit with it. At 390 by 800, it's on the screen with the picture.
@@ -110,14 +111,19 @@ site/src/sound/cue.stet.
 - Awarding stars never lowers a night's best, or changes another night's, or any towers.
 - Each tower's five letters in a link read back as that tower. The towers that are read from a link
   are accepted if they can all stand on its night, and otherwise none is.
-- The keeper has no step to give exactly when the towers would earn three stars. Otherwise he
-  follows rules 2 to 4 above: no single change leaves fewer faults than the one that he picks, and
-  he lends only when none will do. How he settles a tie is only tested.
+- The keeper says to let the storm in exactly when the towers would earn three stars. Otherwise he
+  follows rules 2 to 4 above, passing over pinned towers: no single change that's left to him leaves
+  fewer faults than the one that he picks, and he lends only when none will do. How he settles a tie
+  is only tested.
+- He asks for a pin to come off only when those rules leave him no step, and so never with nothing
+  pinned. The tower that he names stands and is pinned, and once it's unpinned he has a step.
 - His step changes just the towers that it names, and his counts are those of the score before it
   and after it.
-- **From any towers, doing as he says, again and again, ends in three stars.** His step is never
-  refused, and never changes one of his towers. These need a night whose own plan can stand and
-  earns three stars, which is tested for all 365.
+- **From any towers and pins, doing as he says, again and again, ends in three stars.** That
+  includes unpinning a tower when he asks. His step is never refused, and never changes one of his
+  towers. **It leaves each pinned tower standing, with the same plot, pipe and mouth.** These need a
+  night whose own plan can stand and earns three stars, which is tested for all 365. That the page
+  gives him the right pins is only tested.
 
 **The proofs stop** at plain values. They don't cover what the page passes to these rules, or what
 it draws, saves and synthesizes from their answers. They take each kind's thresholds, range and jump,
@@ -133,11 +139,13 @@ These are **only tested**.
   has a fingerprint of each one's title, map, forecast, tune, tempo, pipes and keeper's plan. If
   that test fails, mend the code and leave the file. An old link and an old save are opened too.
 - The keeper's ties and the gust that he picks, against a slow keeper that's written from the rules
-  above. site/test/prompt.mjs times him in Chromium, where the slowest answer found took a tenth of
-  a second. His words are read back for each kind of step, but no real screen reader has spoken them.
-- All that the page shows and does, including dragging, keys, undo, saving, two tabs and whole links,
-  and that the sheet shows the same storm that the synthesizer was given. What fits on a screen is
-  measured in Chromium, and other fonts may take more room.
+  above, with and without pins. With nothing pinned, 449 of his steps are also compared with those
+  that he gave before there were pins. site/test/prompt.mjs times him in Chromium, where the slowest
+  answer found took a fifth of a second. His words are read back for each kind of step, but no real
+  screen reader has spoken them.
+- All that the page shows and does, including dragging, keys, undo, saving, when a pin comes off,
+  two tabs and whole links, and that the sheet shows the same storm that the synthesizer was given.
+  What fits on a screen is measured in Chromium, and other fonts may take more room.
 - **The synthesizer.** site/test/listen.mjs presses the built page's buttons in Chromium, and records
   its sound offline. It checks the notes of sample nights and of each kind's lowest and highest
   pipe, to 5 cents, or 10 for a howl, and one tune's starts and ends, to a tenth of a second. It
@@ -186,14 +194,18 @@ These are **checked at run time**.
 - Escape both closes the keeper's advice and lets go of the tower. A drag that's abandoned by a
   canceled touch keeps the advice, and so does another tab's work on other nights.
 - A nudge about a plot leaves the selected tower as it was. A held K asks only once.
+- A held N pins only once. Pinning stops no storm, and doesn't end a run of cuts. Picking the night
+  that's already open keeps its pins. While a pinned pipe is pulled to another length its pin isn't
+  shown, and it comes off only if that cut is kept.
 - Asking scrolls the picture and the advice into view. The whole step takes the focus, so that Tab
   and then Enter does it, and "Do it" or the close button hands it back to "Ask the keeper".
 
 ## What can be lost
 
-- **A reload** loses Undo and Redo, the keeper's advice and the last storm's marks. Undo is kept for
-  each night until the page is reloaded or closed, or another tab changes that night's towers. Clear
-  doesn't ask first, so after that, towers that were cleared or replaced are gone for good.
+- **A reload** loses Undo and Redo, the pins, the keeper's advice and the last storm's marks. Undo
+  is kept for each night until the page is reloaded or closed, or another tab changes that night's
+  towers. Clear doesn't ask first, so after that, towers that were cleared or replaced are gone for
+  good.
 - **A killed browser** can lose its last minute of towers and stars.
 - **A damaged logbook** loses every night's towers and stars. It's one record, so one bad value sets
   the whole of it aside. Its text is kept, but the page recovers nothing from it.
