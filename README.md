@@ -83,52 +83,74 @@ Any number of towers can be pinned.
 These are **proved**, for every headland and forecast, of the code in site/src/rules and
 site/src/sound/cue.stet.
 
+*Wind and pipes*
+
 - **A pipe sounds exactly when the wind at its mouth is above its threshold,** and jumps to a higher
   note above a second one.
-- That wind is exactly what the handbook says. A wake runs straight downwind for one plot, for two
-  from a 6 m pipe or a crag, and for three from a 9 m pipe. Each wake over a plot halves the gust,
-  and nothing else lessens it. A mouth takes all of what's left head-on, half of it from the next
-  point of the compass, and none from any other.
+- Each tower and crag shelters a line of plots straight downwind, called its wake. That's one plot
+  long, or two behind a crag or a pipe of 6 m or more, or three behind a pipe of 9 m or more. Each
+  wake over a plot halves the gust, and nothing else lessens it.
+- A mouth takes all of its plot's wind head-on, half of it from the next point of the compass, and
+  none from any other.
 - **Of two pipes of one kind, the longer always has the lower base note.**
-- **Each target note is matched to one sounded note at most, in order,** and each sounded note to
-  one target at most. A pair has the same pitch and the same gust.
-- The score has each note of the tune and each tower's sound just once, and nothing else. In each
-  gust, a pitch is marked as played as often as it's both wanted and sounded. Any shortfall is
-  marked as missing, and any surplus as howls. The tally counts those marks, its played and missing
-  notes add up to the tune, and the first fault is the earliest missing note or howl.
+
+*The score and the sound*
+
+- **Each note of the tune is matched to one sounded note at most, in order,** and no sounded note is
+  matched twice. The two have the same pitch and the same gust.
+- The score has each note of the tune and each tower's sound just once, and nothing else. A note
+  that's wanted and sounded is marked as played, one that's only wanted as missing, and any other
+  sound as a howl. Of two towers on a note that's wanted once, the newer one howls.
+- The totals above the score count those marks, and the played and missing notes add up to the
+  tune. The "first fault", which is shown after a storm, is the earliest missing note or howl.
 - A night earns a star exactly when the towers sound every note in its gust, a second when they also
   sound nothing else, and a third when they're also no more than the keeper's.
-- What's worked out for the synthesizer to play has just the sounds of the score, each in its own
-  gust, for that gust's length and in its own tower's voice, and howls just where the score does. Of
-  two towers on a note that's wanted once, the newer one is blamed. The chimes have just the tune's
-  notes and lengths.
-- Towers stand only on turf, one to a plot, within the night's allowance, which is two more than the
-  keeper's. A tower can be raised or rebuilt whenever that stays so, and no other tower changes.
-  Pulling one down leaves the rest in their order. Building from a plan keeps only the night's kinds
-  of pipe, and loses nothing from a plan that's within these limits.
-- Saving a night's towers works exactly when the logbook still has the plan that they were made
-  from, and changes no other night and no stars.
-- Awarding stars never lowers a night's best, or changes another night's, or any towers.
-- Each tower's five letters in a link read back as that tower. The towers that are read from a link
-  are accepted if they can all stand on its night, and otherwise none is.
-- The keeper says to let the storm in exactly when the towers would earn three stars. Otherwise he
-  follows rules 2 to 4 above, passing over pinned towers: no single change that's left to him leaves
-  fewer faults than the one that he picks, and he lends only when none will do. How he settles a tie
-  is only tested.
-- He asks for a pin to come off only when those rules leave him no step, and so never with nothing
-  pinned. The tower that he names stands and is pinned, and once it's unpinned he has a step.
-- His step changes just the towers that it names, and his counts are those of the score before it
-  and after it.
-- **From any towers and pins, doing as he says, again and again, ends in three stars.** That
-  includes unpinning a tower when he asks. His step is never refused, and never changes one of his
-  towers. **It leaves each pinned tower standing, with the same plot, pipe and mouth.** These need a
-  night whose own plan can stand and earns three stars, which is tested for all 365. That the page
-  gives him the right pins is only tested.
+- The synthesizer's list of sounds for a storm has just the notes and howls of the score, each in
+  its own gust, for that gust's length and in its own tower's voice. Its list for "Hear the tune"
+  has just the tune's notes and lengths.
 
-**The proofs stop** at plain values. They don't cover what the page passes to these rules, or what
-it draws, saves and synthesizes from their answers. They take each kind's thresholds, range and jump,
-and each cut's length, from the tables in rules/pipe.stet. They say nothing of a call that panics or
-never ends.
+*Building, saving and links*
+
+- Towers stand only on turf and one to a plot, and number at most two more than the keeper's.
+  Within those limits any tower can be raised, changed or pulled down, and the others stay as they
+  were.
+- A saved plan that's within those limits, and has only the night's kinds of pipe, opens with all
+  its towers. No plan opens with another kind of pipe.
+- The logbook, which holds every night's towers and stars, takes a change to a night's towers
+  exactly when it still has the towers that were changed. That alters no other night and no stars.
+- Adding stars to the logbook never lowers a night's best, or alters another night or any towers.
+- A tower is five letters of a link, and they read back as that tower. A link's towers are accepted
+  if they can all stand on its night, and otherwise none is.
+
+*The keeper*
+
+- He says to let the storm in exactly when the towers would earn three stars. Otherwise he follows
+  rules 2 to 4 of "Asking the keeper", passing over pinned towers. So under rule 3, no change that's
+  open to him leaves fewer faults than his, and he lends only when none will do. How he settles a
+  tie is only tested.
+- His step changes just the towers that it names, and the missing notes and howls that he gives for
+  before and after it are the score's.
+- **His step leaves each pinned tower standing, with the same plot, pipe and mouth.** It's never
+  refused, and never changes one of his own towers.
+- He asks for a pin to come off only when his rules leave him no step. The tower that he names
+  stands and is pinned, and once it's unpinned he has a step.
+- **From any towers and pins, doing as he says, again and again, ends in three stars,** so long as
+  he answers each time. That includes unpinning a tower when he asks. That he always answers, and
+  never stops with an error, is only tested.
+
+The keeper's rules take it that his own plan can stand and earns three stars, which is tested for all
+365 nights.
+
+**The proofs stop** at the rules themselves.
+
+- They don't cover what the page gives the rules, such as which towers are pinned, or what it draws,
+  says and plays from their answers.
+- **They don't cover the browser's storage.** If it's full, nothing is saved, and the page says so.
+  If two tabs save at the same moment, one's stars or change can be lost with no warning, even on
+  another night (bug 1 in REVIEWS.md).
+- They take each kind's thresholds, range and jump, and each cut's length, from the tables in
+  rules/pipe.stet.
+- They say nothing of a call that stops with an error (a panic) or never ends.
 
 These are **only tested**.
 
