@@ -1,4 +1,4 @@
-import test_tabs { BrowserTab, css, wait }
+import test_tabs { BrowserTab, css, open_blank_tab, wait }
 import ./sound/cue { Cue }
 import ./sound/speaker { Speaker }
 
@@ -9,6 +9,16 @@ pub Ear is Speaker {
   fn play(self, _cues: [Cue]) {}
   fn hush(self) {}
   fn set_muted(self, _is_muted: Bool) {}
+}
+
+// These earn three stars on night 1. The D4 flute stands at column 3, row 2.
+pub const three_flutes = "/?night=1&towers=bcakfcbamgebaoh"
+
+pub fn open_at(width: Int, height: Int, address: Str) -> BrowserTab {
+  tab = open_blank_tab()
+  tab.resize(width, height)
+  tab.visit(address)
+  tab
 }
 
 // An empty plot. Columns and rows count from 1, as they do on the page.

@@ -1,6 +1,6 @@
 // What has to be on the screen together, and what must never be covered.
 import test_tabs { BoundingBox, BrowserTab, css, open_blank_tab }
-import ./helpers { Ear, advice, ask_twice, pin, play_storm, select }
+import ./helpers { Ear, advice, ask_twice, open_at, pin, play_storm, select }
 import ./rules/calendar { NightNumber }
 import ./rules/headland { Tower }
 import ./rules/night { Night }
@@ -10,13 +10,6 @@ import ./rules/wind
 import ./sound/speaker { Speaker }
 
 with test_tabs, Speaker = Ear {}
-
-fn open_at(width: Int, height: Int, address: Str) -> BrowserTab {
-  tab = open_blank_tab()
-  tab.resize(width, height)
-  tab.visit(address)
-  tab
-}
 
 // The page mustn't have been scrolled to bring them there.
 fn expect_on_screen(tab: BrowserTab, width: F64, height: F64, selectors: [Str]) {
