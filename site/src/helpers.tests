@@ -21,6 +21,16 @@ pub fn open_at(width: Int, height: Int, address: Str) -> BrowserTab {
   tab
 }
 
+// Chromium takes each step much sooner when there's no weather to draw.
+pub fn open_calm(width: Int, height: Int, address: Str, is_touched: Bool = false) -> BrowserTab {
+  tab = open_blank_tab()
+  if is_touched { tab.add_touch_screen() }
+  tab.set_reduced_motion(true)
+  tab.resize(width, height)
+  tab.visit(address)
+  tab
+}
+
 // An empty plot. Columns and rows count from 1, as they do on the page.
 pub fn turf(column: Int, row: Int) -> Text {
   css("[aria-label^='Turf, column {column}, row {row}']")

@@ -1,6 +1,7 @@
-// The plots stay where they are on the screen while towers are worked on.
+// The plots stay where they are on the screen while towers are worked on. These tests' Chromium
+// has no scroll bar, so test/scroll_bar.mjs tries that.
 import test_tabs { BoundingBox, BrowserTab, css }
-import ./helpers { Ear, open_at, three_flutes, towers, turf }
+import ./helpers { Ear, open_calm, play_storm, three_flutes, towers, turf }
 import ./sound/speaker { Speaker }
 
 with test_tabs, Speaker = Ear {}
@@ -12,7 +13,7 @@ fn plots(tab: BrowserTab) -> List<BoundingBox> { tab.bounding_boxes(css(".turf r
 test "on a laptop, a tower is dragged and another raised, and no plot moves" {
   set_time_limit(120s)
   (width, height) = each((1280, 720), (1366, 650), (1536, 730), (1024, 768), (1366, 768))
-  tab = open_at(width, height, three_flutes)
+  tab = open_calm(width, height, three_flutes)
   at_first = plots(tab)
   tab.point_at(field, 410.0, 284.0)
   tab.pointer_down()
@@ -24,4 +25,69 @@ test "on a laptop, a tower is dragged and another raised, and no plot moves" {
   expect plots(tab) == at_first
   tab.click(turf(5, 4))
   expect towers(tab).size == 4 and plots(tab) == at_first
+}
+
+// The window is made a little lower than the page, so that the picture stays in sight.
+fn scroll_to_the_end(tab: BrowserTab, width: Int) {
+  tab.resize(width, 4000)
+  height = tab.bounding_box(css(".game")).height.ceil().to_int() else panic("a page has a height")
+  tab.resize(width, height - 40)
+  tab.scroll_by(css(".storm"), 0.0, 500.0)
+  expect tab.bounding_box(css(".game")).y < -30.0
+}
+
+// Each of these leaves the page ready for the next.
+type Work =
+  | deselect
+  | press
+  | carry
+  | drop
+  | pull_grip
+  | keep_cut
+  | raise
+  | pull_down
+  | undo
+  | clear
+
+fn work(tab: BrowserTab, job: Work) {
+  match job {
+    :deselect => tab.press("escape")
+    :press => {
+      tab.point_at(field, 410.0, 284.0)
+      tab.pointer_down()
+    }
+    :carry => tab.point_at(field, 482.0, 346.0)
+    :drop | :keep_cut => tab.pointer_up()
+    :pull_grip => {
+      tab.point_at(field, 512.0, 236.0)
+      tab.pointer_down()
+      tab.point_at(field, 512.0, 216.0)
+    }
+    :raise => tab.click(turf(5, 4))
+    :pull_down => tab.press("x")
+    :undo => tab.press("ctrl+z")
+    :clear => for _ in 0..4 { tab.press("ctrl+z") }
+  }
+}
+
+test "in any window, however it's scrolled, no work on the towers moves a plot" {
+  set_time_limit(120s)
+  width = each(390, 768, 1024, 1920)
+  tab = open_calm(width, 650, three_flutes)
+  tab.set_frame_rate(4)
+
+  // A verdict and a selected tower both take room, which the work then gives back.
+  play_storm(tab)
+  tab.click(css(".base-note", text: "C4"))
+  if each(false, true) { scroll_to_the_end(tab, width) }
+  at_first = plots(tab)
+  for job in Work.all {
+    work(tab, job)
+    expect (job, plots(tab)) == (job, at_first)
+    if job == :keep_cut {
+      expect tab.is_visible("A♯3 flute facing west, column 4, row 3")
+    }
+  }
+
+  expect towers(tab) == []
 }

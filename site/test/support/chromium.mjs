@@ -71,31 +71,46 @@ export async function launch(site) {
   const send = connect(chromium);
   const server = await serve(site);
 
-  return {
-    // Opens the address with empty storage, runs `script` before the page's own code, and returns
-    // what `expression` gives once the page has been drawn.
-    async visit(address, script, expression) {
-      const { browserContextId } = await send("Target.createBrowserContext");
-      const target = await send("Target.createTarget", { url: "about:blank", browserContextId });
-      const { sessionId } = await send("Target.attachToTarget", { ...target, flatten: true });
-      const tab = (method, params) => send(method, params, sessionId);
-      const evaluate = async (expression, userGesture) => {
-        const options = { expression, userGesture, awaitPromise: true, returnByValue: true };
-        const { result, exceptionDetails } = await tab("Runtime.evaluate", options);
-        if (exceptionDetails) throw new Error(exceptionDetails.exception.description);
-        return result.value;
-      };
+  // Opens the address in a window of its own, and runs `script` before the page's own code.
+  async function openTab(browserContextId, address, script = "") {
+    const blank = { url: "about:blank", browserContextId, newWindow: true };
+    const target = await send("Target.createTarget", blank);
+    const { sessionId } = await send("Target.attachToTarget", { ...target, flatten: true });
+    const call = (method, params) => send(method, params, sessionId);
+    const evaluate = async (expression, userGesture = true) => {
+      const options = { expression, userGesture, awaitPromise: true, returnByValue: true };
+      const { result, exceptionDetails } = await call("Runtime.evaluate", options);
+      if (exceptionDetails) throw new Error(exceptionDetails.exception.description);
+      return result.value;
+    };
 
-      try {
-        await tab("Page.enable");
-        await tab("Page.addScriptToEvaluateOnNewDocument", { source: script });
-        await tab("Page.navigate", { url: `http://127.0.0.1:${server.address().port}${address}` });
-        await evaluate(`(${untilDrawn})()`, false);
-        return await evaluate(expression, true);
-      } finally {
-        await send("Target.disposeBrowserContext", { browserContextId });
-      }
-    },
+    const go = async (address) => {
+      await call("Page.navigate", { url: `http://127.0.0.1:${server.address().port}${address}` });
+      await evaluate(`(${untilDrawn})()`, false);
+    };
+
+    await call("Page.enable");
+    await call("Page.addScriptToEvaluateOnNewDocument", { source: script });
+    await go(address);
+    return { call, evaluate, go };
+  }
+
+  // Gives `work` a function that opens tabs. They share their storage, which starts empty.
+  async function withTabs(work) {
+    const { browserContextId } = await send("Target.createBrowserContext");
+    try {
+      return await work((address, script) => openTab(browserContextId, address, script));
+    } finally {
+      await send("Target.disposeBrowserContext", { browserContextId });
+    }
+  }
+
+  return {
+    withTabs,
+
+    // Returns what `expression` gives once the page has been drawn.
+    visit: (address, script, expression) =>
+      withTabs(async (open) => (await open(address, script)).evaluate(expression)),
 
     async close() {
       server.close();
