@@ -78,6 +78,11 @@ Any number of towers can be pinned.
 - The picture shows a small pin on each pinned tower, clear of its note and grip, and a screen
   reader is told that it's pinned.
 
+## Pressing and dragging
+
+- In any window, the plots stay where they are when a tower is pressed, dragged, raised, selected or
+  deselected. So a page that's scrolled to its end may be left with some empty room there.
+
 ## The rules that it keeps
 
 These are **proved**, for every headland and forecast, of the code in site/src/rules and

@@ -16,6 +16,9 @@
 
 :root, body, .game { background: #090f1e }
 
+/* A scroll bar that came and went with the towers' report would move the picture. */
+:root { overflow-y: scroll }
+
 /* The width follows the window's height, so that the headland and the score fit on one screen. */
 .game {
   --popover: #182440;

@@ -9,6 +9,7 @@ import ./panels/sheet { Sheet }
 import ./scene/stage { Stage }
 import ./sound/speaker { Speaker, WebAudio }
 import ./state/commands
+import ./state/scrolling
 import ./state/sharing
 
 with Speaker = WebAudio {}
@@ -16,7 +17,11 @@ with Speaker = WebAudio {}
 task follow_link { await sharing.open_link() }
 
 view Page() {
-  <div class="game dark" on.keydown={commands.press(event)}>
+  <div
+    class="game dark"
+    style.min-height="{scrolling.least_height}px"
+    on.keydown={commands.press(event)}
+  >
     <Masthead/>
     <main>
       <Stage><AdviceCard/></Stage>

@@ -1,4 +1,5 @@
-.stage { --zoom: 1; container-type: inline-size; position: relative; align-content: end; background: #0a1228; overflow: clip; border-radius: 14px; user-select: none }
+/* It isn't stretched to match the workbench, whose height changes when a tower is selected. */
+.stage { --zoom: 1; container-type: inline-size; position: relative; align-self: start; background: #0a1228; overflow: clip; border-radius: 14px; user-select: none }
 .layers { position: relative }
 .field { position: absolute; inset: 0; width: 100%; will-change: transform; touch-action: none }
 
