@@ -82,6 +82,8 @@ Any number of towers can be pinned.
 
 - In any window, the plots stay where they are when a tower is pressed, dragged, raised, selected or
   deselected. So a page that's scrolled to its end may be left with some empty room there.
+- A finger on a tower, a grip or a plot does what a mouse does on that spot. A tap in the gap between
+  plots goes to the nearer one, and a tap on the sea or a crag's own ground does nothing.
 
 ## The rules that it keeps
 

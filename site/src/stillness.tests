@@ -91,3 +91,12 @@ test "in any window, however it's scrolled, no work on the towers moves a plot" 
 
   expect towers(tab) == []
 }
+
+test "a carried tower stays under the pointer if the page is scrolled" {
+  tab = open_calm(1280, 720, three_flutes)
+  work(tab, :press)
+  tab.scroll_by(css(".field"), 0.0, 60.0)
+  expect tab.bounding_box(css(".game")).y == -60.0
+  for job in [Work.carry, Work.drop] { work(tab, job) }
+  expect tab.is_visible("D4 flute facing west, column 4, row 3")
+}

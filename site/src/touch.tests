@@ -1,6 +1,6 @@
 // A finger on a phone does what a mouse does on the same spot.
 import test_tabs { BrowserTab, css }
-import ./helpers { Ear, open_calm, play_storm, three_flutes, towers }
+import ./helpers { Ear, open_calm, play_storm, three_flutes, towers, turf }
 import ./sound/speaker { Speaker }
 
 with test_tabs, Speaker = Ear {}
@@ -57,4 +57,21 @@ test "a finger pulls a grip that's just off the plot behind" {
   expect towers(tab) == ["G3"]
   tab.reload()
   expect towers(tab) == ["G3"]
+}
+
+test "a tap between two plots raises a tower on the nearer, and one on a crag or the sea none" {
+  tab = open_phone("/?night=4")
+
+  // These are the crag at column 3, row 3, and the sea just west of column 2, row 2.
+  crag = tab.bounding_boxes(css(".rock:not(.lit, .unlit)"))[1]
+  tap_at(tab, crag.x + crag.width / 2.0, crag.y + crag.height * 0.8)
+  (x, y) = middle(tab, "[aria-label*='column 2, row 2'] rect")
+  tap_at(tab, x - 32.0, y)
+  expect towers(tab) == []
+  tap_at(tab, x + 25.0, y)
+  expect towers(tab) == ["G4"] and tab.name_of(css(".turf.selected")).ends_with("column 2, row 2")
+
+  // A mouse is still heard afterward.
+  tab.click(turf(5, 4))
+  expect towers(tab) == ["G4", "G4"]
 }

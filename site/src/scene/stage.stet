@@ -5,6 +5,7 @@ import ../rules/reading { Reading }
 import ../rules/wind
 import ../state/asking
 import ../state/dragging
+import ../state/pressing
 import ../state/storm
 import ../state/workshop
 import ./projection { flat, height, width }
@@ -19,7 +20,13 @@ pub view Stage(children: view()) {
   live ground = workshop.night.land
 
   <div id="stage" class="stage" class.stormy={storm.is_blowing}>
-    <div class="layers">
+    // If the <svg> heard presses as well as moves, it would take the plots' clicks.
+    <div
+      class="layers"
+      role="presentation"
+      on.pointerdown={pressing.press(event)}
+      on.click={pressing.click_picture(event)}
+    >
       <Scenery ground={@ground} has_aurora={storm.is_flawless}/>
       <svg
         class="field"
@@ -61,10 +68,6 @@ view Turf(plot: Plot) {
       + if @is_sheltered { ", sheltered" } else { "" }
   }
 
-  fn choose() {
-    if @tower is none { workshop.raise(plot) } else { workshop.select(plot) }
-  }
-
   <g
     class="turf"
     class.sheltered={@is_sheltered}
@@ -74,9 +77,9 @@ view Turf(plot: Plot) {
     role="button"
     tabindex="0"
     aria-label={@label}
-    on.click={choose()}
-    on.keydown.enter={choose()}
-    on.keydown.space.prevent={choose()}
+    on.click={pressing.click_plot(plot, event)}
+    on.keydown.enter={workshop.choose(plot)}
+    on.keydown.space.prevent={workshop.choose(plot)}
   >
     <g transform={flat}>
       <rect x="-46" y="-45" width="92" height="90" rx="14"/>
@@ -100,19 +103,25 @@ view Catchment(mouth: Point) {
   </g>
 }
 
-// The empty handlers make each part follow the pointer, whose moves then bubble to the picture.
 view Standing(reading: Reading) {
   tower = reading.tower
 
   <g class="tower" transform="translate({dragging.foot_of(tower.plot).text()})">
-    <g on.pointerdown={dragging.grab(tower, :body, event)} on.pointermove={}>
+    <Part plot={tower.plot} handle={:body}>
       <TowerPicture reading={reading} time={workshop.time}/>
       if workshop.pins.has(tower) { <Pin/> }
-    </g>
+    </Part>
     if workshop.selected == tower {
-      <g on.pointerdown={dragging.grab(tower, :grip, event)} on.pointermove={}>
+      <Part plot={tower.plot} handle={:grip}>
         <Grip fitted={tower.pipe}/>
-      </g>
+      </Part>
     }
+  </g>
+}
+
+// The empty handlers make it follow the pointer, whose moves then bubble to the picture.
+view Part(plot: Plot, handle: dragging.Handle, children: view()) {
+  <g id={pressing.part_id(plot, handle)} class="part" on.pointerdown={} on.pointermove={}>
+    children()
   </g>
 }

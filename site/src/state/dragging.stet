@@ -10,7 +10,7 @@ const units_per_mark = 5.0
 
 pub type Handle = body | grip
 
-// `start` is in the window's pixels, and `offset` is in the picture's units.
+// `start` and `offset` are in the picture's units, so they hold good if the page is scrolled.
 data Drag { tower: Tower, handle: Handle, pointer_id: Int, start: Spot, offset: Spot = at_rest }
 
 const at_rest = Spot { x: 0.0, y: 0.0 }
@@ -42,24 +42,23 @@ pub fn foot_of(plot: Plot) -> Spot {
   projection.center(plot).moved(offset.x, offset.y)
 }
 
+// The event's element has to have the whole picture's box.
+pub fn spot_of(event: PointerEvent) -> Spot {
+  scale = projection.width / event.width
+  Spot { x: event.x * scale, y: event.y * scale }
+}
+
 pub fn grab(tower: Tower, handle: Handle, event: PointerEvent) {
   if event.button != 0 or is_stray(event) { return }
   workshop.select(tower.plot)
   if handle == :grip { workshop.begin_trial() }
-  start = Spot { x: event.client_x, y: event.client_y }
-  @current = Drag { tower, handle, pointer_id: event.id, start }
+  @current = Drag { tower, handle, pointer_id: event.id, start: spot_of(event) }
 }
 
-// The event has to be the whole picture's, since its width gives the scale.
 pub fn follow(event: PointerEvent) {
   drag = @held else return
   if is_stray(event) { return }
-  scale = projection.width / event.width
-  offset = Spot {
-    x: (event.client_x - drag.start.x) * scale,
-    y: (event.client_y - drag.start.y) * scale,
-  }
-
+  offset = spot_of(event).moved(-drag.start.x, -drag.start.y)
   match drag.handle {
     :body => @current = Drag { ..drag, offset }
     :grip => {

@@ -167,10 +167,14 @@ fn change(make_change: fn(edit Headland) fails Refusal, cuts: Plot? = none) -> i
 }
 
 // A new tower faces the wind that's blowing, and is of the same kind as the one that's selected.
-pub fn raise(plot: Plot) {
+fn raise(plot: Plot) {
   kind = @selected?.pipe.kind else @night.kinds[0]
   tower = Tower { plot, pipe: Pipe.tuned(kind, new_pipe_note), mouth: @beat.gust.from }
   if change(it => it.raise(tower)) { @selected_plot = plot }
+}
+
+pub fn choose(plot: Plot) {
+  if @headland.tower_at(plot) is none { raise(plot) } else { select(plot) }
 }
 
 fn rebuild(alter: fn(Tower) -> Tower) {
