@@ -1,6 +1,6 @@
 // A drag changes nothing for good until it's let go.
 import test_tabs { BrowserTab, css, open_tab, wait }
-import ./helpers { Ear, advice, ask_twice, raise, towers }
+import ./helpers { Ear, advice, ask_twice, open_calm, raise, select, three_flutes, towers }
 import ./sound/speaker { Speaker }
 
 with test_tabs, Speaker = Ear {}
@@ -163,4 +163,20 @@ test "in the middle of a pull, Do it only keeps the cut, and an ask is about the
   expect advice(tab)[0].starts_with("Look at the empty plot")
   tab.click(css("#gust-1"))
   expect steps(tab, "Undo") == ["E4 flute SW, head-on", raised, ""]
+}
+
+test "turning a phone abandons a drag of the slider, and later cuts are saved" {
+  tab = open_calm(390, 800, three_flutes, is_touched: true)
+  select(tab, 3, 2)
+  slider = tab.bounding_box(css("[type=range]"))
+  tab.finger_down("Length", slider.width * 0.62, slider.height / 2.0)
+  tab.finger_move("Length", slider.width * 0.9, slider.height / 2.0)
+  expect towers(tab) == ["G♯3", "C4", "E4"]
+  tab.resize(800, 390)
+  if each(true, false) { tab.finger_up() } else { tab.cancel_touch() }
+  expect towers(tab) == ["D4", "C4", "E4"]
+  for _ in 0..2 { tab.tap("Shorter") }
+  expect towers(tab) == ["E4", "C4", "E4"]
+  tab.reload()
+  expect towers(tab) == ["E4", "C4", "E4"]
 }
