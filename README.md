@@ -81,9 +81,18 @@ Any number of towers can be pinned.
 ## Pressing and dragging
 
 - In any window, the plots stay where they are when a tower is pressed, dragged, raised, selected or
-  deselected. So a page that's scrolled to its end may be left with some empty room there.
+  deselected. So a page that's scrolled to its end may be left with some empty room there. Asking
+  the keeper, or replying to him, may scroll the page, and so ends any drag first.
 - A finger on a tower, a grip or a plot does what a mouse does on that spot. A tap in the gap between
   plots goes to the nearer one, and a tap on the sea or a crag's own ground does nothing.
+- A drag of a tower, its grip or the length slider is saved only when it's let go. Once it has ended,
+  in any way, the towers shown are the towers saved, unless the page says that it can't save.
+- A drag is abandoned at Escape, if the browser interrupts it, if the window's width changes, as when
+  a phone is turned, or if another tab takes its tower away. That leaves the towers, Undo and Redo as
+  they were.
+- Any other of the game's keys stops a drag. A carried tower goes back, but a pipe keeps its cut.
+  The slider's thumb still follows the pointer, cutting nothing, and goes back when it's let go.
+- Only the pointer that began a drag steers it, and a second finger on a tower does nothing.
 
 ## The rules that it keeps
 
@@ -208,9 +217,6 @@ These are **checked at run time**.
 - A run of cuts to one pipe is undone as one step. It ends at any other change, at a storm, or when
   a tower is picked or let go.
 - A change that's made to towers which another tab has since replaced is refused, with a notice.
-- A drag of a tower, its grip or the length slider is saved only when it's let go. Escape, or a
-  touch that the browser interrupts, abandons it, and leaves the towers, Undo and Redo as they were.
-  At any other of the game's keys, a carried tower goes back, but a pipe keeps its cut.
 - If the browser halts the page's audio, the next sound that's asked for starts it again, and is
   heard from its start with nothing left over. A muted page stays silent.
 - The game's keys work whenever the night list is closed. Enter, Space or Down opens it, and then

@@ -2,7 +2,6 @@
 import test_tabs { BrowserTab, css, open_tab }
 import ./helpers { Ear, expect_pins, go_to, link, pin, select, towers }
 import ./sound/speaker { Speaker }
-import ./state/dragging { Handle }
 
 with test_tabs, Speaker = Ear {}
 
@@ -88,6 +87,8 @@ test "the keeper's plan leaves a pin only on a tower that's in it" {
   for button in ["Show the keeper's plan", "Show me", "Undo"] { tab.click(button) }
   expect_pins(tab, ["D4 flute facing west, pinned, column 3, row 2"])
 }
+
+type Handle = body | grip
 
 // This carries the flute at the back one plot west, or pulls it to C♯4, and doesn't let go.
 fn drag(tab: BrowserTab, handle: Handle) {

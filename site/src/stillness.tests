@@ -1,7 +1,7 @@
 // The plots stay where they are on the screen while towers are worked on. These tests' Chromium
 // has no scroll bar, so test/scroll_bar.mjs tries that.
-import test_tabs { BoundingBox, BrowserTab, css }
-import ./helpers { Ear, open_calm, play_storm, three_flutes, towers, turf }
+import test_tabs { BoundingBox, BrowserTab, css, open_tab }
+import ./helpers { Ear, advice, open_calm, play_storm, raise, three_flutes, towers, turf }
 import ./sound/speaker { Speaker }
 
 with test_tabs, Speaker = Ear {}
@@ -97,6 +97,21 @@ test "a carried tower stays under the pointer if the page is scrolled" {
   work(tab, :press)
   tab.scroll_by(css(".field"), 0.0, 60.0)
   expect tab.bounding_box(css(".game")).y == -60.0
+  for job in [Work.carry, Work.drop] { work(tab, job) }
+  expect tab.is_visible("D4 flute facing west, column 4, row 3")
+}
+
+test "advice that goes during a drag moves no plot" {
+  set_time_limit(120s)
+  width = each(390, 1024)
+  tab = open_calm(width, 650, three_flutes)
+  tab.press("k")
+  scroll_to_the_end(tab, width)
+  work(tab, :press)
+  at_first = plots(tab)
+  expect advice(tab) == ["Now let the storm in."]
+  raise(open_tab("/"), 6, 4)
+  expect advice(tab) == [] and plots(tab) == at_first
   for job in [Work.carry, Work.drop] { work(tab, job) }
   expect tab.is_visible("D4 flute facing west, column 4, row 3")
 }

@@ -6,6 +6,7 @@ import ../rules/pipe { Pipe }
 import ../rules/pitch
 import ../rules/step { Step }
 import ../state/asking
+import ../state/dragging
 
 fn the(tower: Tower) -> Text { "the {tower.pipe.title()} at {tower.plot.name()}" }
 
@@ -86,9 +87,15 @@ pub view AdviceCard() {
   </div>
 }
 
-// Either reply goes with the advice, so the focus goes back to where he's asked.
 view Replies() {
-  <div class="replies" on.click={Window.focus("ask")}>
+  // Either reply goes with the advice, so the focus goes back to where he's asked. That may scroll
+  // the page, so no drag can go on.
+  fn leave() {
+    dragging.stop()
+    Window.focus("ask")
+  }
+
+  <div class="replies" on.click={leave()}>
     if asking.told is not none {
       <button class="primary small" on.click={asking.do_it()}>"Do it"</button>
     }

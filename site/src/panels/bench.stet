@@ -3,9 +3,10 @@ import icons { Icon }
 import widgets/dialog
 import ../rules/compass { Point }
 import ../rules/headland { Tower }
-import ../rules/pipe { Pipe }
+import ../rules/pipe { Cut }
 import ../rules/pitch
 import ../rules/wind
+import ../state/dragging
 import ../state/workshop
 import ./tool { Tool }
 
@@ -26,7 +27,7 @@ pub view Tuner() {
     <section class="tuner" aria-label="Tuner">
       <MouthDial mouth={tower.mouth}/>
       <b class="title">{tower.pipe.title()}</b>
-      <Length fitted={tower.pipe}/>
+      <Length tower={tower}/>
     </section>
   }
 }
@@ -115,7 +116,7 @@ view TowerControls(tower: Tower) {
         "Pull down"
       </button>
     </header>
-    if not @is_phone { <Length fitted={tower.pipe}/> }
+    if not @is_phone { <Length tower={tower}/> }
     <div class="fittings">
       if not @is_phone { <MouthDial mouth={tower.mouth}/> }
       <Kinds chosen={tower.pipe.kind}/>
@@ -124,7 +125,24 @@ view TowerControls(tower: Tower) {
   </div>
 }
 
-view Length(fitted: Pipe) {
+view Length(tower: Tower) {
+  // The browser goes on sliding while a pointer is down, even if the drag has been stopped.
+  var is_pressed = false
+
+  fn press(event: PointerEvent) {
+    @is_pressed = event.button == 0
+    dragging.grab(tower, :slider, event)
+  }
+
+  fn slide(cut: Cut) {
+    if dragging.is_sliding {
+      workshop.try_cut(cut)
+    } else if not @is_pressed {
+      workshop.cut_to(cut)
+    }
+  }
+
+  fitted = tower.pipe
   meters = "{fitted.decimeters() / 10}.{fitted.decimeters() % 10} m"
 
   <div class="cutting">
@@ -137,7 +155,7 @@ view Length(fitted: Pipe) {
     >
       <Icon name={icons.minus}/>
     </button>
-    // A drag may end with no change, and a context menu can swallow its pointerup.
+    // A context menu can swallow a drag's pointerup.
     <input
       type="range"
       aria-label="Length"
@@ -145,11 +163,11 @@ view Length(fitted: Pipe) {
       min="0"
       max={pipe.longest_cut}
       value={fitted.cut}
-      on.pointerdown={if event.button == 0 { workshop.begin_trial() }}
-      on.input={workshop.cut_to(value)}
-      on.change={workshop.keep_trial()}
-      on.pointerup={workshop.keep_trial()}
-      on.pointercancel={workshop.drop_trial()}
+      on.pointerdown={press(event)}
+      on.input={slide(value)}
+      on.change={if dragging.is_sliding { dragging.stop() }}
+      on.pointerup={@is_pressed = false}
+      on.pointerleave={@is_pressed = false}
       on.keydown={if event.key.starts_with("Arrow") { event.stop_propagation() }}
     />
     <button

@@ -34,8 +34,6 @@ pub view Stage(children: view()) {
         role="group"
         aria-label="The headland"
         on.pointermove={dragging.follow(event)}
-        on.pointerup={dragging.release(event)}
-        on.pointercancel={dragging.interrupt(event)}
       >
         <Metals/>
         for plot in @ground.turf key plot.name() { <Turf plot={plot}/> }
@@ -44,7 +42,9 @@ pub view Stage(children: view()) {
           for crag in @ground.crags if crag.row == row key crag.name() {
             <g class="crag" transform={placed(crag)}><Crag/></g>
           }
-          for i, reading in workshop.readings if reading.tower.plot.row == row key i {
+          for reading in workshop.readings
+              if reading.tower.plot.row == row
+              key reading.tower.plot.column {
             <Standing reading={reading}/>
           }
         }

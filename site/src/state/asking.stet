@@ -3,6 +3,7 @@ import ../rules/calendar { NightNumber }
 import ../rules/headland { Tower }
 import ../rules/keeper { Advice, Reply }
 import ../rules/land { Plot }
+import ./dragging
 import ./storm
 import ./workshop
 
@@ -53,7 +54,7 @@ pub live destination: Plot? = if @told?.step is some(:move(_, plot)) { plot } el
 
 pub fn ask() {
   storm.calm()
-  workshop.keep_trial()
+  dragging.stop()
   if @answer is some(given) { @latest = Answer { ..given, asks: given.asks + 1 } } else { nudge() }
 
   // "Do it" is then one Tab away, and a stray Enter can't press it.
@@ -85,7 +86,7 @@ fn nudge() {
 
 pub fn do_it() {
   // Keeping a cut that's still being dragged changes the towers, and so takes the advice away.
-  workshop.keep_trial()
+  dragging.stop()
   step = copy @told?.step else return
   workshop.take_step(step)
 }

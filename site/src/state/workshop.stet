@@ -188,15 +188,16 @@ fn recut(tower: Tower, cut: Cut) -> Tower { Tower { ..tower, pipe: Pipe { ..towe
 pub fn cut_to(cut: Cut) {
   tower = @selected else return
   altered = recut(tower, cut)
-  if @trial is none {
-    change(it => it.rebuild(tower.plot, altered), cuts: tower.plot)
-  } else if @trial != cut {
-    @trial = cut
-    @change_count += 1
-  }
+  change(it => it.rebuild(tower.plot, altered), cuts: tower.plot)
 }
 
 pub fn begin_trial() { @trial = @selected?.pipe.cut }
+
+pub fn try_cut(cut: Cut) {
+  if @trial == cut { return }
+  @trial = cut
+  @change_count += 1
+}
 
 pub fn keep_trial() {
   cut = @trial.take() else return
