@@ -1,6 +1,6 @@
 // What's kept between visits, and what two tabs can do to it.
 import test_tabs { BrowserTab, css, open_blank_tab, open_tab }
-import ./helpers { Ear, go_to, play_storm, select, three_flutes, towers }
+import ./helpers { Ear, go_to, link, play_storm, select, three_flutes, towers }
 import ./sound/speaker { Speaker }
 
 with test_tabs, Speaker = Ear {}
@@ -51,4 +51,79 @@ test "stars and another night's turn that are saved in the same instant are both
   expect towers(tab) == ["D4", "C4", "E4"] and stars(tab) == ["★★★", "☆☆☆"]
   go_to(tab, "Frère Jacques")
   expect tab.is_visible("E4 flute facing north-west, column 6, row 1")
+}
+
+// The page once kept everything in this one record. It has the three flutes, and night 2's one.
+fn old_logbook(stars: Str) -> Text {
+  `{"plans":[[1,[`
+    + `{"plot":{"column":1,"row":2},"pipe":{"kind":"flute","cut":10},"mouth":"south_west"},`
+    + `{"plot":{"column":2,"row":1},"pipe":{"kind":"flute","cut":12},"mouth":"west"},`
+    + `{"plot":{"column":4,"row":1},"pipe":{"kind":"flute","cut":14},"mouth":"north_west"}]],[2,[`
+    + `{"plot":{"column":5,"row":0},"pipe":{"kind":"flute","cut":10},"mouth":"south_west"}]]],`
+    + `"stars":`
+    + stars
+    + `}`
+}
+
+fn open_old(address: Str, stars: Str, browser: Str = "tab") -> BrowserTab {
+  tab = open_blank_tab(browser: browser)
+  tab.store(:local, "logbook", old_logbook(stars))
+  tab.visit(address)
+  tab.set_frame_rate(4)
+  tab
+}
+
+type Job = reload | clear | take_plan | storm
+
+fn work(tab: BrowserTab, job: Job) {
+  match job {
+    :reload => tab.reload()
+    :clear => tab.click("Clear the headland")
+    :take_plan => for button in ["Show the keeper's plan", "Show me"] { tab.click(button) }
+    :storm => play_storm(tab)
+  }
+}
+
+fn towers_on(tab: BrowserTab, night: Int) -> Text {
+  tab.visit("/?night={night}")
+  link(tab)
+}
+
+test "whatever two tabs save in the same instant, each keeps its towers, and no stars are lost" {
+  set_time_limit(120s)
+  job = Job.all[each(0..Job.all.size)]
+  (other_job, other_night, lands_first) = each(
+    (Job.reload, 2, true),
+    (Job.clear, 2, true),
+    (Job.take_plan, 2, true),
+    (Job.storm, 2, true),
+    (Job.storm, 1, true),
+    (Job.storm, 1, false),
+  )
+
+  tab = open_old("/?night=1", "[[2,1]]", browser: "one")
+  other = open_old("/?night={other_night}", "[[2,1]]", browser: "two")
+  var shown = List<Text>()
+  (merged, later) = if lands_first { (tab, other) } else { (other, tab) }
+  at_once(merged, later, () => {
+    work(tab, job)
+    work(other, other_job)
+    shown = [link(tab), link(other)]
+  })
+
+  expect towers_on(merged, 1) == shown[0]
+  expect towers_on(merged, 2) == if other_night == 2 { shown[1] } else { one_flute }
+  is_played = job == :storm or other_night == 1
+  expect stars(merged) == [if is_played { "★★★" } else { "☆☆☆" }, "★☆☆"]
+}
+
+test "the one record of old opens, and a night that's cleared stays so, with its stars" {
+  tab = open_old("/?night=2", "[[1,3]]")
+  expect link(tab) == one_flute and towers_on(tab, 1) == three_flutes
+  expect stars(tab) == ["★★★", "☆☆☆"]
+  tab.click("Clear the headland")
+  tab.reload()
+  expect towers(tab) == [] and stars(tab) == ["★★★", "☆☆☆"]
+  play_storm(tab)
+  expect towers_on(tab, 2) == one_flute and stars(tab) == ["★★★", "☆☆☆"]
 }
