@@ -94,6 +94,17 @@ Any number of towers can be pinned.
   The slider's thumb still follows the pointer, cutting nothing, and goes back when it's let go.
 - Only the pointer that began a drag steers it, and a second finger on a tower does nothing.
 
+## Saving
+
+- **No tab's work loses another night's towers or stars, and no change of towers loses stars.** Each
+  night's towers are saved under a key of their own, such as "logbook/7/towers", and so are its stars.
+- If two tabs change the same night's towers, or both award it stars, in the same instant, either may
+  win. Otherwise a change to towers that another tab has since replaced is refused, with a notice.
+- Earlier versions kept one record, "logbook". It still opens, and stands for any night's towers that
+  haven't been changed since. A night has the better of its old and new stars.
+- If storage is full or blocked, the page says so and plays on. The next save that works, or "Try
+  again", keeps all that's shown, except where another tab has since saved over it.
+
 ## The rules that it keeps
 
 These are **proved**, for every headland and forecast, of the code in site/src/rules and
@@ -161,9 +172,8 @@ The keeper's rules take it that his own plan can stand and earns three stars, wh
 
 - They don't cover what the page gives the rules, such as which towers are pinned, or what it draws,
   says and plays from their answers.
-- **They don't cover the browser's storage.** If it's full, nothing is saved, and the page says so.
-  If two tabs save at the same moment, one's stars or change can be lost with no warning, even on
-  another night (bug 1 in REVIEWS.md).
+- **They don't cover the browser's storage.** They're about the logbook that one tab holds. Writing
+  it, reading it back and what two tabs do to it are only tested.
 - They take each kind's thresholds, range and jump, and each cut's length, from the tables in
   rules/pipe.stet.
 - They say nothing of a call that stops with an error (a panic) or never ends.
@@ -195,9 +205,8 @@ These are **only tested**.
 
 These are **checked at run time**.
 
-- Saved text has to fit its types. If the logbook's doesn't, the page says so and starts an empty
-  one, and the old text is kept in storage as "logbook.unread". A link has to be in range, or it's
-  refused.
+- Saved text has to fit its types. If some doesn't, the page says so and does without it, and the
+  next save copies it to its own key with ".unread" added. A link has to be in range, or it's refused.
 - An index or a sum that the compiler couldn't prove safe panics if it's out of range. So does a map
   that's too large or has a stray letter, a composed night whose towers can't be raised, a save of
   towers that can't all stand on their night, or an ask on a night whose own plan is faulty.
@@ -216,7 +225,6 @@ These are **checked at run time**.
 - Wind is in whole knots, rounded down, and "passes its threshold" means strictly above it.
 - A run of cuts to one pipe is undone as one step. It ends at any other change, at a storm, or when
   a tower is picked or let go.
-- A change that's made to towers which another tab has since replaced is refused, with a notice.
 - If the browser halts the page's audio, the next sound that's asked for starts it again, and is
   heard from its start with nothing left over. A muted page stays silent.
 - The game's keys work whenever the night list is closed. Enter, Space or Down opens it, and then
@@ -242,8 +250,11 @@ These are **checked at run time**.
   towers. Clear doesn't ask first, so after that, towers that were cleared or replaced are gone for
   good.
 - **A killed browser** can lose its last minute of towers and stars.
-- **A damaged logbook** loses every night's towers and stars. It's one record, so one bad value sets
-  the whole of it aside. Its text is kept, but the page recovers nothing from it.
+- **A damaged value** loses one night's towers, or its stars, back to what an earlier version's record
+  has. One bad value in that record loses all that's still only there. Its text is kept, but the page
+  recovers nothing from it.
+- **A tab that still runs an earlier version** doesn't see newer saves, and its changes to a night's
+  towers aren't seen once this version has saved any for that night.
 - **A cut-off link** loses its later towers. Links have no check letter, so one that ends just
   between two towers opens with the earlier ones, with no warning, and a wrong letter may give
   another fair plan. One that ends within a tower is refused.
@@ -259,4 +270,5 @@ extra/data_table. It leaves out some parts that might have fit. A toast or a dia
 the keeper's advice, which has to stay beside the towers, covering none, while they're worked on.
 widgets/tabs isn't used for the gusts, since they're the columns of a score and have no one panel.
 extra/zoomable isn't used for the picture, since a drag there moves a tower, and the whole grid
-always fits.
+always fits. storage.records isn't used for the logbook, since it loads and saves a moment later, and
+so can't refuse a change to towers that another tab has replaced.

@@ -1,6 +1,6 @@
 // A drag changes nothing for good until it's let go.
 import test_tabs { BrowserTab, css, open_tab, wait }
-import ./helpers { Ear, advice, ask_twice, open_calm, raise, select, three_flutes, towers }
+import ./helpers { Ear, advice, ask_twice, open_calm, raise, saved, select, three_flutes, towers }
 import ./sound/speaker { Speaker }
 
 with test_tabs, Speaker = Ear {}
@@ -66,7 +66,7 @@ test "whatever is dragged, abandoning it leaves the towers, the logbook, Undo an
   set_time_limit(120s)
   handle = each(Handle.body, Handle.grip, Handle.slider)
   tab = tab_with_steps()
-  logbook = tab.stored(:local, "logbook")
+  logbook = saved(tab)
   match each(Abandoning.escape, Abandoning.canceled_touch) {
     :escape => {
       drag_by_mouse(tab, handle)
@@ -80,7 +80,7 @@ test "whatever is dragged, abandoning it leaves the towers, the logbook, Undo an
     }
   }
 
-  expect tab.stored(:local, "logbook") == logbook
+  expect saved(tab) == logbook
   expect steps(tab, "Redo") == [raised, "G4 flute W, glancing", "G♯4 flute W, glancing"]
   expect steps(tab, "Undo").size == 4 and towers(tab) == []
 }

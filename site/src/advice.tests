@@ -1,6 +1,8 @@
 // When the keeper's advice stays and when it goes, and what asking leaves alone.
 import test_tabs { BrowserTab, css, open_tab, wait }
-import ./helpers { Ear, advice, ask_twice, go_to, play_storm, raise, select, towers }
+import ./helpers {
+  Ear, advice, ask_twice, go_to, play_storm, raise, saved, select, store_towers, towers,
+}
 import ./sound/speaker { Speaker }
 
 with test_tabs, Speaker = Ear {}
@@ -125,8 +127,7 @@ test "a tower that's pulled down in a second tab takes the advice away, and stay
 test "Do it is refused if another tab has changed the towers, and the news hasn't come" {
   tab = advised_tab()
   tower = `{"plot":{"column":3,"row":0},"pipe":{"kind":"horn","cut":7},"mouth":"south_west"}`
-  logbook = `{"plans":[[4,[` + tower + `]]],"stars":[]}`
-  tab.store(:local, "logbook", logbook, is_heard: false)
+  store_towers(tab, 4, tower, is_heard: false)
   tab.click("Do it")
   expect tab.is_visible("Another tab had changed these towers, so they're as it left them.")
   expect tab.is_visible("F4 horn facing south-west, column 4, row 1") and towers(tab) == ["F4"]
@@ -160,9 +161,9 @@ test "asking leaves the logbook, Undo and Redo alone" {
   tab = open_tab("/")
   raise(tab, 3, 3)
   for key in ["r", "ctrl+z"] { tab.press(key) }
-  logbook = tab.stored(:local, "logbook")
+  logbook = saved(tab)
   for key in ["k", "k", "k", "escape"] { tab.press(key) }
-  expect tab.stored(:local, "logbook") == logbook
+  expect saved(tab) == logbook
   tab.click("Redo")
   expect towers(tab) == ["F♯4"] and tab.is_disabled("Redo")
   for _ in 0..2 { tab.click("Undo") }

@@ -92,3 +92,13 @@ pub fn expect_pins(tab: BrowserTab, names: [Str]) {
   expect tab.count(css("[aria-label*=pinned]")) == names.size
   for name in names { expect tab.is_visible(name) }
 }
+
+// All that's in storage.
+pub fn saved(tab: BrowserTab) -> Map<Text, Text> {
+  Map.of(tab.stored_keys(:local), key => (key, tab.stored(:local, key) else panic("it's listed")))
+}
+
+// Saves a night's towers as another tab would. They're given as JSON, with commas between.
+pub fn store_towers(tab: BrowserTab, night: Int, plan: Str, is_heard: Bool = true) {
+  tab.store(:local, "logbook/{night}/towers", "[{plan}]", is_heard: is_heard)
+}

@@ -1,5 +1,7 @@
 import test_tabs { css, open_blank_tab, open_tab, wait }
-import ./helpers { Ear, build_three_blind_mice, go_to, play_storm, raise, raise_for, towers, turf }
+import ./helpers {
+  Ear, build_three_blind_mice, go_to, play_storm, raise, raise_for, store_towers, towers, turf,
+}
 import ./sound/speaker { Speaker }
 
 with test_tabs, Speaker = Ear {}
@@ -73,7 +75,7 @@ test "a tab that hasn't yet heard of another's tower doesn't erase it" {
   tab = open_tab("/")
   raise(tab, 3, 3)
   tower = `{"plot":{"column":1,"row":2},"pipe":{"kind":"flute","cut":14},"mouth":"south"}`
-  tab.store(:local, "logbook", `{"plans":[[1,[` + tower + `]]],"stars":[]}`, is_heard: false)
+  store_towers(tab, 1, tower, is_heard: false)
   tab.click(each(turf(5, 3), "Longer", "Undo", "Clear the headland"))
   expect towers(tab) == ["C4"] and tab.is_disabled("Undo")
   expect tab.has_text(css(".toast"), "Another tab had changed these towers")
@@ -102,6 +104,8 @@ test "a logbook that can't be read is owned up to, and its text is kept" {
   expect tab.count(css(".toast"), showing: "Your saved towers and stars couldn't be read") == 1
   raise(tab, 3, 3)
   expect tab.stored(:local, "logbook.unread") == damaged
+  tab.reload()
+  expect tab.count(css(".toast")) == 0 and towers(tab) == ["G4"]
 }
 
 test "an uncharted night can be won, and brings another into the list" {

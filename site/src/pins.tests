@@ -1,6 +1,6 @@
 // When a pin goes on, when it stays and when it comes off.
 import test_tabs { BrowserTab, css, open_tab }
-import ./helpers { Ear, expect_pins, go_to, link, pin, select, towers }
+import ./helpers { Ear, expect_pins, go_to, link, pin, saved, select, store_towers, towers }
 import ./sound/speaker { Speaker }
 
 with test_tabs, Speaker = Ear {}
@@ -42,10 +42,10 @@ test "a pin isn't saved, linked or undone, and neither makes a sound nor stops a
   for key in ["x", "ctrl+z"] { tab.press(key) }
   select(tab, 6, 1)
   tab.click("Let the storm in")
-  (logbook, plays) = (tab.stored(:local, "logbook"), Speaker.play.calls.size)
+  (logbook, plays) = (saved(tab), Speaker.play.calls.size)
   tab.press("n")
   expect tab.is_visible("The storm is playing Three Blind Mice…")
-  expect Speaker.play.calls.size == plays and tab.stored(:local, "logbook") == logbook
+  expect Speaker.play.calls.size == plays and saved(tab) == logbook
   expect link(tab) == two_e_flutes
   for (button, standing) in [("Redo", 4), ("Undo", 5)] {
     tab.click(button)
@@ -159,11 +159,11 @@ test "pins belong to one tab, follow another's changes, and go with the night or
 
 test "a pin comes off when another tab's change is first found by a refused save" {
   tab = both_pinned()
-  logbook = tab.stored(:local, "logbook") else panic("the link's towers were saved")
-  tab.store(:local, "logbook", `{"plans":[],"stars":[]}`, is_heard: false)
+  plan = tab.stored(:local, "logbook/1/towers") else panic("the link's towers were saved")
+  store_towers(tab, 1, "", is_heard: false)
   tab.press("e")
   expect towers(tab) == []
-  tab.store(:local, "logbook", logbook)
+  tab.store(:local, "logbook/1/towers", plan)
   expect towers(tab).size == 5
   expect_pins(tab, [])
 }

@@ -1,15 +1,13 @@
 // What's kept between visits, and what two tabs can do to it.
-import test_tabs { BrowserTab, css, open_blank_tab, open_tab }
-import ./helpers { Ear, go_to, link, play_storm, select, three_flutes, towers }
+import test_tabs { BrowserTab, css, open_blank_tab, open_tab, wait }
+import ./helpers {
+  Ear, go_to, link, play_storm, raise, saved, select, store_towers, three_flutes, towers,
+}
 import ./sound/speaker { Speaker }
 
 with test_tabs, Speaker = Ear {}
 
 const one_flute = "/?night=2&towers=faakf"
-
-fn saved(tab: BrowserTab) -> Map<Text, Text> {
-  Map.of(tab.stored_keys(:local), key => (key, tab.stored(:local, key) else panic("it's listed")))
-}
 
 // Two tabs that save in the same instant both start from what was there before. This has each work
 // in a browser of its own, and then lands the second one's writes on top of the first one's.
@@ -126,4 +124,61 @@ test "the one record of old opens, and a night that's cleared stays so, with its
   expect towers(tab) == [] and stars(tab) == ["★★★", "☆☆☆"]
   play_storm(tab)
   expect towers_on(tab, 2) == one_flute and stars(tab) == ["★★★", "☆☆☆"]
+}
+
+test "a storm doesn't lower the stars that another tab has won, even if the news hasn't come" {
+  tab = open_tab("/")
+  tab.store(:local, "logbook/1/stars", "2", is_heard: false)
+  play_storm(tab)
+  tab.reload()
+  expect stars(tab) == ["★★☆", "☆☆☆"]
+}
+
+const no_room = css(".toast", showing: "Your changes couldn't be saved on this device.")
+
+// Night 1's three stars, and a fourth tower on it, are shown but not saved. Night 2 is open.
+fn open_with_no_room() -> BrowserTab {
+  tab = open_tab(three_flutes)
+  tab.set_storage_full(true)
+  play_storm(tab)
+  raise(tab, 6, 4)
+  go_to(tab, "Frère Jacques")
+  tab
+}
+
+test "while there's no room the page says so, and the next save that works keeps all that's shown" {
+  tab = open_with_no_room()
+  expect tab.count(no_room) == 1 and stars(tab) == ["★★★", "☆☆☆"]
+  tab.click("Try again")
+  expect tab.count(no_room) == 1
+  tab.set_storage_full(false)
+  if each(true, false) { tab.click("Try again") } else { raise(tab, 4, 4) }
+  wait(1s)
+  expect tab.count(no_room) == 0
+  tab.visit("/?night=1")
+  expect towers(tab) == ["D4", "C4", "E4", "G4"] and stars(tab) == ["★★★", "☆☆☆"]
+}
+
+test "towers that there was no room for don't later erase another tab's" {
+  tab = open_with_no_room()
+  tab.set_storage_full(false)
+  tower = `{"plot":{"column":1,"row":2},"pipe":{"kind":"flute","cut":14},"mouth":"south"}`
+  store_towers(tab, 1, tower, is_heard: each(true, false))
+  raise(tab, 4, 4)
+  tab.visit("/?night=1")
+  expect towers(tab) == ["C4"] and stars(tab) == ["★★★", "☆☆☆"]
+}
+
+test "a damaged value is owned up to until it's set aside, and costs nothing else" {
+  (key, damaged) = each(("logbook/2/towers", "[nonsense"), ("logbook/2/stars", "4"))
+  warning = css(".toast", showing: "Some of your saved towers or stars couldn't be read")
+  tab = open_tab(three_flutes)
+  play_storm(tab)
+  expect tab.count(warning) == 0
+  tab.store(:local, key, damaged)
+  tab.reload()
+  expect tab.count(warning) == 1 and towers(tab).size == 3 and stars(tab) == ["★★★", "☆☆☆"]
+  raise(tab, 6, 4)
+  tab.reload()
+  expect tab.count(warning) == 0 and tab.stored(:local, "{key}.unread") == damaged
 }

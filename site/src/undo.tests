@@ -1,5 +1,5 @@
 import test_tabs { BrowserTab, css, open_tab }
-import ./helpers { Ear, build_three_blind_mice, go_to, play_storm, raise, towers }
+import ./helpers { Ear, build_three_blind_mice, go_to, play_storm, raise, store_towers, towers }
 import ./sound/speaker { Speaker }
 
 with test_tabs, Speaker = Ear {}
@@ -171,7 +171,7 @@ test "a cut that follows another tab's is a step of its own, even if the news ca
   tab.click("Longer")
   tower = `{"plot":{"column":2,"row":2},"pipe":{"kind":"flute","cut":14},"mouth":"south"}`
   is_heard = each(true, false)
-  tab.store(:local, "logbook", `{"plans":[[1,[` + tower + `]]],"stars":[]}`, is_heard: is_heard)
+  store_towers(tab, 1, tower, is_heard: is_heard)
   if not is_heard { tab.click("Longer") }
   tab.click("Longer")
   expect towers(tab) == ["B3"]

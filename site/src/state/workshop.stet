@@ -7,16 +7,17 @@ import ../rules/calendar { NightNumber }
 import ../rules/compass { Point }
 import ../rules/headland { Headland, Refusal, Tower }
 import ../rules/land { Plot }
-import ../rules/logbook { Logbook }
 import ../rules/night { Stars }
 import ../rules/pipe { Cut, Kind, Pipe }
 import ../rules/reading
 import ../rules/step { Step }
+import ./saving
 
 const new_pipe_note = 67
 
-live saved_number = storage.slot<NightNumber>("night", 1)
-live saved = storage.slot("logbook", Logbook(), on.outside_change: follow_other_tab())
+// The logbook says when nothing can be saved, and once is enough.
+live saved_number = storage.slot<NightNumber>("night", 1, shows_notice: false)
+live saved = saving.kept_logbook(on.outside_change: follow_other_tab())
 
 // Each tab can be on its own night, so the saved number is only where a visit begins.
 pub var number: NightNumber = @saved_number.value
@@ -77,6 +78,17 @@ task report_damage {
   )
 }
 
+task report_partial_damage {
+  run while @saved.is_partly_unreadable
+
+  toasts.show(
+    "Some of your saved towers or stars couldn't be read. The old text stays in this browser's "
+      + "storage.",
+    kind: :warning,
+    duration: 0s,
+  )
+}
+
 table explain(refusal: Refusal) -> Str {
   :not_turf      => "A tower has to stand on open turf."
   :occupied      => "Another tower stands there."
@@ -105,17 +117,14 @@ pub fn finish_cutting() {
   @being_cut = none
 }
 
-pub fn award(stars: Stars) {
-  tonight = @number
-  @saved.change(it => it.award(tonight, stars))
-}
+pub fn award(stars: Stars) { @saved.award(@number, stars) }
 
 fn save(towers: List<Tower>, history: History) -> ignorable Bool {
   // A Headland takes any kind of pipe, but one that tonight lacks would vanish once it was saved.
   if @night.build(towers).towers != towers { panic("these towers can't all stand tonight") }
 
   (tonight, seen) = (@number, @progress.plan(@number))
-  if not @saved.change(it => it.revise(tonight, seen, towers)) {
+  if not @saved.revise(tonight, seen, towers) {
     toasts.show("Another tab had changed these towers, so they're as it left them.", kind: :warning)
     return false
   }
