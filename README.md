@@ -227,8 +227,11 @@ These are **checked at run time**.
   a tower is picked or let go.
 - If the browser halts the page's audio, the next sound that's asked for starts it again, and is
   heard from its start with nothing left over. A muted page stays silent.
-- The game's keys work whenever the night list is closed. Enter, Space or Down opens it, and then
-  typing only searches it, by a night's number.
+- The game's keys work whenever the night list is closed. Enter, Space, Down or a digit opens it, and
+  then typing only searches it, by a night's number.
+- Digits that are typed less than a second apart are one number. The list highlights that night, and
+  Enter opens it. If it isn't listed, the highlight stays where it was before the last digit. Closing
+  the list ends the number.
 - A screen reader is told each empty plot's knots in the chosen gust, and whether it's sheltered.
 - The wind's caption and compass never overlap a standing tower or its grip. At 390 by 800, a
   selected tower, its length slider and its mouth dial are on the screen together. At 1366 by 768,
