@@ -16,8 +16,9 @@
 
 :root, body, .game { background: #090f1e }
 
-/* A scroll bar that came and went with the towers' report would move the picture. */
-:root { overflow-y: scroll }
+/* A scroll bar that came and went with the towers' report would move the picture. Behind a dialog,
+   the look stops a touch screen's page from scrolling. */
+:root:not(:has(:modal)) { overflow-y: scroll }
 
 /* The width follows the window's height, so that the headland and the score fit on one screen. */
 .game {
