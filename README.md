@@ -13,7 +13,8 @@ It's written in Stet, whose pages are experimental. It has been tried only in Ch
 ## How to play
 
 1. Pick a gust in the forecast, to see its wind and the note that it wants.
-2. Click the turf to raise a tower. Cut its pipe, turn its mouth, and drag it into or out of shelter.
+2. Click the turf to raise a tower. Cut its pipe, turn its mouth, and drag it into or out of
+shelter.
 3. Let the storm in. It marks each note as played or missing, and each howl with a red cross.
 
 Every note earns one star, no howls a second, and using no more towers than the lighthouse keeper a
@@ -27,8 +28,8 @@ If you're stuck, press "Ask the keeper", or K, for one step from the towers that
 stars, and only a storm awards them.
 
 *Faults* are the whole night's missing notes plus its howls. A tower is *his* if it matches one in
-his plan by plot, pipe and mouth, and he never changes one of those. He takes the first of these that
-applies.
+his plan by plot, pipe and mouth, and he never changes one of those. He takes the first of these
+that applies.
 
 1. If the towers would earn three stars, he only says to let the storm in.
 2. If his whole plan stands, he pulls down the newest other tower.
@@ -60,8 +61,8 @@ A raised or lent tower is the newest, and a changed one keeps its age.
 To have the keeper leave a tower alone, select it and press "Pin", or N. The same again unpins it.
 Any number of towers can be pinned.
 
-- **"Do it" never pulls down a pinned tower, or changes its plot, pipe or mouth.** He passes over it,
-  and picks from the steps that are left by the rules and ties above. With nothing pinned, his
+- **"Do it" never pulls down a pinned tower, or changes its plot, pipe or mouth.** He passes over
+  it, and picks from the steps that are left by the rules and ties above. With nothing pinned, his
   advice is just what it was before there were pins.
 - He lends the first missing tower of his plan whose plot holds no pinned tower. Where he takes the
   newest tower that isn't his, he takes the newest that's neither his nor pinned.
@@ -83,13 +84,13 @@ Any number of towers can be pinned.
 - In any window, the plots stay where they are when a tower is pressed, dragged, raised, selected or
   deselected. So a page that's scrolled to its end may be left with some empty room there. Asking
   the keeper, or replying to him, may scroll the page, and so ends any drag first.
-- A finger on a tower, a grip or a plot does what a mouse does on that spot. A tap in the gap between
-  plots goes to the nearer one, and a tap on the sea or a crag's own ground does nothing.
-- A drag of a tower, its grip or the length slider is saved only when it's let go. Once it has ended,
-  in any way, the towers shown are the towers saved, unless the page says that it can't save.
-- A drag is abandoned at Escape, if the browser interrupts it, if the window's width changes, as when
-  a phone is turned, or if another tab takes its tower away. That leaves the towers, Undo and Redo as
-  they were.
+- A finger on a tower, a grip or a plot does what a mouse does on that spot. A tap in the gap
+  between plots goes to the nearer one, and a tap on the sea or a crag's own ground does nothing.
+- A drag of a tower, its grip or the length slider is saved only when it's let go. Once it has
+  ended, in any way, the towers shown are the towers saved, unless the page says that it can't save.
+- A drag is abandoned at Escape, if the browser interrupts it, if the window's width changes, as
+  when a phone is turned, or if another tab takes its tower away. That leaves the towers, Undo and
+  Redo as they were.
 - Any other of the game's keys stops a drag. A carried tower goes back, but a pipe keeps its cut.
   The slider's thumb still follows the pointer, cutting nothing, and goes back when it's let go.
 - Only the pointer that began a drag steers it, and a second finger on a tower does nothing.
@@ -97,11 +98,13 @@ Any number of towers can be pinned.
 ## Saving
 
 - **No tab's work loses another night's towers or stars, and no change of towers loses stars.** Each
-  night's towers are saved under a key of their own, such as "logbook/7/towers", and so are its stars.
-- If two tabs change the same night's towers, or both award it stars, in the same instant, either may
-  win. Otherwise a change to towers that another tab has since replaced is refused, with a notice.
-- Earlier versions kept one record, "logbook". It still opens, and stands for any night's towers that
-  haven't been changed since. A night has the better of its old and new stars.
+  night's towers are saved under a key of their own, such as "logbook/7/towers", and so are its
+  stars.
+- If two tabs change the same night's towers, or both award it stars, in the same instant, either
+  may win. Otherwise a change to towers that another tab has since replaced is refused, with a
+  notice.
+- Earlier versions kept one record, "logbook". It still opens, and stands for any night's towers
+  that haven't been changed since. A night has the better of its old and new stars.
 - If storage is full or blocked, the page says so and plays on. The next save that works, or "Try
   again", keeps all that's shown, except where another tab has since saved over it.
 
@@ -143,7 +146,7 @@ site/src/sound/cue.stet.
   were.
 - A saved plan that's within those limits, and has only the night's kinds of pipe, opens with all
   its towers. No plan opens with another kind of pipe.
-- The logbook, which holds every night's towers and stars, takes a change to a night's towers
+- A tab's logbook, which holds every night's towers and stars, takes a change to a night's towers
   exactly when it still has the towers that were changed. That alters no other night and no stars.
 - Adding stars to the logbook never lowers a night's best, or alters another night or any towers.
 - A tower is five letters of a link, and they read back as that tower. A link's towers are accepted
@@ -165,8 +168,8 @@ site/src/sound/cue.stet.
   he answers each time. That includes unpinning a tower when he asks. That he always answers, and
   never stops with an error, is only tested.
 
-The keeper's rules take it that his own plan can stand and earns three stars, which is tested for all
-365 nights.
+The keeper's rules take it that his own plan can stand and earns three stars, which is tested for
+all 365 nights.
 
 **The proofs stop** at the rules themselves.
 
@@ -194,19 +197,24 @@ These are **only tested**.
 - All that the page shows and does, including dragging, keys, undo, saving, when a pin comes off,
   two tabs and whole links, and that the sheet shows the same storm that the synthesizer was given.
   What fits on a screen is measured in Chromium, and other fonts may take more room.
-- **The synthesizer.** site/test/listen.mjs presses the built page's buttons in Chromium, and records
-  its sound offline. It checks the notes of sample nights and of each kind's lowest and highest
-  pipe, to 5 cents, or 10 for a howl, and one tune's starts and ends, to a tenth of a second. It
-  also checks the chimes, the voices, the wind and stopping, that two crowded headlands don't clip,
-  and that a muted page is wholly silent. site/test/cut_off.mjs checks that a sound which is cut
-  off leaves nothing running. site/test/halted.mjs checks that the first sound after a halt is just
-  what a new page would play. No test uses a real audio device, and nobody has yet judged the sound
-  by ear.
+- **All of "Pressing and dragging" and "Saving".** site/test/finger.mjs presses the same spots by
+  mouse and by finger, site/test/scroll_bar.mjs looks at the picture beside a real scroll bar, and
+  site/test/two_tabs.mjs has two real tabs save at once. Touches and turning a phone are emulated,
+  and no real phone has been tried.
+- **The synthesizer.** site/test/listen.mjs presses the built page's buttons in Chromium, and
+  records its sound offline. It checks the notes of sample nights and of each kind's lowest and
+  highest pipe, to 5 cents, or 10 for a howl, and one tune's starts and ends, to a tenth of a
+  second. It also checks the chimes, the voices, the wind and stopping, that two crowded headlands
+  don't clip, and that a muted page is wholly silent. site/test/cut_off.mjs checks that a sound
+  which is cut off leaves nothing running. site/test/halted.mjs checks that the first sound after a
+  halt is just what a new page would play. No test uses a real audio device, and nobody has yet
+  judged the sound by ear.
 
 These are **checked at run time**.
 
 - Saved text has to fit its types. If some doesn't, the page says so and does without it, and the
-  next save copies it to its own key with ".unread" added. A link has to be in range, or it's refused.
+  next save copies it to its own key with ".unread" added. A link has to be in range, or it's
+  refused.
 - An index or a sum that the compiler couldn't prove safe panics if it's out of range. So does a map
   that's too large or has a stray letter, a composed night whose towers can't be raised, a save of
   towers that can't all stand on their night, or an ask on a night whose own plan is faulty.
@@ -227,11 +235,11 @@ These are **checked at run time**.
   a tower is picked or let go.
 - If the browser halts the page's audio, the next sound that's asked for starts it again, and is
   heard from its start with nothing left over. A muted page stays silent.
-- The game's keys work whenever the night list is closed. Enter, Space, Down or a digit opens it, and
-  then typing only searches it, by a night's number.
+- The game's keys work whenever the night list is closed. Enter, Space, Down or a digit opens it,
+  and then typing only searches it, by a night's number.
 - Digits that are typed less than a second apart are one number. The list highlights that night, and
-  Enter opens it. If it isn't listed, the highlight stays where it was before the last digit. Closing
-  the list ends the number.
+  Enter opens it. If it isn't listed, the highlight stays where it was before the last digit.
+  Closing the list ends the number.
 - A screen reader is told each empty plot's knots in the chosen gust, and whether it's sheltered.
 - The wind's caption and compass never overlap a standing tower or its grip. At 390 by 800, a
   selected tower, its length slider and its mouth dial are on the screen together. At 1366 by 768,
@@ -251,27 +259,41 @@ These are **checked at run time**.
 - **A reload** loses Undo and Redo, the pins, the keeper's advice and the last storm's marks. Undo
   is kept for each night until the page is reloaded or closed, or another tab changes that night's
   towers. Clear doesn't ask first, so after that, towers that were cleared or replaced are gone for
-  good.
+  good. A link asks before it replaces towers, but doesn't say that.
+- **Two tabs in the same instant** can lose one tab's change to the same night's towers, or the
+  better of two storms' stars for it, with no warning.
 - **A killed browser** can lose its last minute of towers and stars.
-- **A damaged value** loses one night's towers, or its stars, back to what an earlier version's record
-  has. One bad value in that record loses all that's still only there. Its text is kept, but the page
-  recovers nothing from it.
+- **A damaged value** loses one night's towers, or its stars, back to what an earlier version's
+  record has. One bad value in that record loses all that's still only there. Its text is kept, but
+  the page recovers nothing from it.
 - **A tab that still runs an earlier version** doesn't see newer saves, and its changes to a night's
   towers aren't seen once this version has saved any for that night.
 - **A cut-off link** loses its later towers. Links have no check letter, so one that ends just
   between two towers opens with the earlier ones, with no warning, and a wrong letter may give
   another fair plan. One that ends within a tower is refused.
 
+## Known limits
+
+The reviews found these, and those under "What can be lost".
+
+- **The letter keys go by the letter that's typed,** so on a Russian keyboard they do nothing,
+  though Ctrl+Z works. The workbench has a button for each cut and turn, but none to move a tower.
+- **High-contrast mode isn't catered for.** With light forced colors, the chosen gust's wind can
+  hardly be read. With light or dark, the gauge doesn't mark whether the pipe is silent, sounding or
+  jumped.
+- **A phone's tuner moves up when the keeper's advice goes,** as it does at the first cut. So a
+  second tap on "Longer" may land on what was below it.
+
 ## The code
 
-In site/src, rules/ has the game as plain values, and state/ has what the page remembers. scene/
-draws the headland, panels/ draws the rest, and sound/ has the synthesizer, behind a port that tests
-listen to.
+In site/src, rules/ has the game as plain values, and state/ has what the page remembers and saves.
+scene/ draws the headland, panels/ draws the rest, and sound/ has the synthesizer, behind a port
+that tests listen to.
 
 The page uses Stet's look, icons, dialog, toasts, menus, tooltips, shortcuts, extra/undo and
 extra/data_table. It leaves out some parts that might have fit. A toast or a dialog isn't used for
 the keeper's advice, which has to stay beside the towers, covering none, while they're worked on.
 widgets/tabs isn't used for the gusts, since they're the columns of a score and have no one panel.
 extra/zoomable isn't used for the picture, since a drag there moves a tower, and the whole grid
-always fits. storage.records isn't used for the logbook, since it loads and saves a moment later, and
-so can't refuse a change to towers that another tab has replaced.
+always fits. storage.records isn't used for the logbook, since it loads and saves a moment later,
+and so can't refuse a change to towers that another tab has replaced.
