@@ -49,12 +49,12 @@ fn Contents.new(take first: Logbook, texts: Texts) -> Contents {
   contents
 }
 
+// Tower and Stars are in a Logbook too, so `stet check` already guards how they are saved.
 fn Contents.decode<T: json.Json + Owned>(edit self, texts: Texts, key: Str) -> T? {
   text = try texts.get(key)
-  json.decode_saved<T>(text) catch _ {
-    if texts.get(unread_key(key)) != text { @damaged[key] = text }
-    return none
-  }
+  value = json.try_decode<T>(text)
+  if value is none and texts.get(unread_key(key)) != text { @damaged[key] = text }
+  value
 }
 
 pub helper kept_logbook(on.outside_change) {
