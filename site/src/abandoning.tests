@@ -1,6 +1,6 @@
 // A drag changes nothing for good until it's let go.
 import test_tabs { BrowserTab, css, open_tab, wait }
-import ./helpers { Ear, advice, ask_twice, open_calm, raise, saved, select, three_flutes, towers }
+import ./helpers { Ear, advice, ask_twice, open_phone, raise, saved, select, three_flutes, towers }
 import ./sound/speaker { Speaker }
 
 with test_tabs, Speaker = Ear {}
@@ -166,7 +166,7 @@ test "in the middle of a pull, Do it only keeps the cut, and an ask is about the
 }
 
 test "turning a phone abandons a drag of the slider, and later cuts are saved" {
-  tab = open_calm(390, 800, three_flutes, is_touched: true)
+  tab = open_phone(three_flutes)
   select(tab, 3, 2)
   slider = tab.bounding_box(css("[type=range]"))
   tab.finger_down("Length", slider.width * 0.62, slider.height / 2.0)

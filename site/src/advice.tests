@@ -1,7 +1,7 @@
 // When the keeper's advice stays and when it goes, and what asking leaves alone.
 import test_tabs { BrowserTab, css, open_tab, wait }
 import ./helpers {
-  Ear, advice, ask_twice, go_to, play_storm, raise, saved, select, store_towers, towers,
+  Ear, advice, ask_twice, go_to, play_storm, raise, saved, select, store_towers, tower_json, towers,
 }
 import ./sound/speaker { Speaker }
 
@@ -126,8 +126,8 @@ test "a tower that's pulled down in a second tab takes the advice away, and stay
 
 test "Do it is refused if another tab has changed the towers, and the news hasn't come" {
   tab = advised_tab()
-  tower = `{"plot":{"column":3,"row":0},"pipe":{"kind":"horn","cut":7},"mouth":"south_west"}`
-  store_towers(tab, 4, tower, is_heard: false)
+  tower = tower_json("horn", 7, "south_west", 4, 1)
+  store_towers(tab, 4, [tower], is_heard: false)
   tab.click("Do it")
   expect tab.is_visible("Another tab had changed these towers, so they're as it left them.")
   expect tab.is_visible("F4 horn facing south-west, column 4, row 1") and towers(tab) == ["F4"]

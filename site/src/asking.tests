@@ -1,6 +1,6 @@
 // What the keeper says, marks and does.
 import test_tabs { BrowserTab, css, open_tab }
-import ./helpers { Ear, advice, ask_twice, link, play_storm, raise, towers }
+import ./helpers { Ear, advice, ask_twice, link, play_storm, raise, stars, towers }
 import ./sound/speaker { Speaker }
 
 with test_tabs, Speaker = Ear {}
@@ -10,13 +10,6 @@ const destination = css(".turf:has(.destination)")
 const selected = css(".turf.selected")
 
 fn chosen_gust(tab: BrowserTab) -> Text? { tab.attribute(css(".bar[aria-pressed=true]"), "id") }
-
-fn stars(tab: BrowserTab) -> List<Text> {
-  tab.click(css("#nights"))
-  shown = tab.texts(css("[role=option][aria-selected=true] .star-row"))
-  tab.press("escape")
-  shown
-}
 
 test "the first ask is a nudge, the second tells the step, and Do it makes it" {
   tab = open_tab("/")
@@ -70,9 +63,9 @@ test "he moves a tower, and then leaves the stars to the storm" {
     expect not tab.is_visible("Do it") and tab.count(css(".chalk")) == 0
   }
 
-  expect stars(tab) == ["☆☆☆"]
+  expect stars(tab)[3] == "☆☆☆"
   play_storm(tab)
-  expect stars(tab) == ["★★★"]
+  expect stars(tab)[3] == "★★★"
 }
 
 test "he marks the empty plot for a tower that he'd raise" {

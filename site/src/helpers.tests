@@ -14,21 +14,28 @@ pub Ear is Speaker {
 // These earn three stars on night 1. The D4 flute stands at column 3, row 2.
 pub const three_flutes = "/?night=1&towers=bcakfcbamgebaoh"
 
-pub fn open_at(width: Int, height: Int, address: Str) -> BrowserTab {
+// The same D4 flute is among these. Two are E4, in column 6, and the keeper would pull down the one
+// in row 1.
+pub const five_flutes = "/?night=1&towers=faakfcbamgdbaohecaohfdakf"
+
+// Chromium takes each step much sooner in a calm tab, which has no weather to draw.
+pub fn open_at(
+  width: Int,
+  height: Int,
+  address: Str,
+  is_calm: Bool = false,
+  is_touched: Bool = false,
+) -> BrowserTab {
   tab = open_blank_tab()
+  if is_touched { tab.add_touch_screen() }
+  if is_calm { tab.set_reduced_motion(true) }
   tab.resize(width, height)
   tab.visit(address)
   tab
 }
 
-// Chromium takes each step much sooner when there's no weather to draw.
-pub fn open_calm(width: Int, height: Int, address: Str, is_touched: Bool = false) -> BrowserTab {
-  tab = open_blank_tab()
-  if is_touched { tab.add_touch_screen() }
-  tab.set_reduced_motion(true)
-  tab.resize(width, height)
-  tab.visit(address)
-  tab
+pub fn open_phone(address: Str) -> BrowserTab {
+  open_at(390, 800, address, is_calm: true, is_touched: true)
 }
 
 // An empty plot. Columns and rows count from 1, as they do on the page.
@@ -75,6 +82,14 @@ pub fn go_to(tab: BrowserTab, title: Str) {
   tab.click(css("[role=option]", showing: title))
 }
 
+// Each listed night's stars, from the first night on.
+pub fn stars(tab: BrowserTab) -> List<Text> {
+  tab.click(css("#nights"))
+  rows = tab.texts(css("[role=option] .star-row"))
+  tab.press("escape")
+  rows
+}
+
 pub fn pin(tab: BrowserTab, column: Int, row: Int) {
   select(tab, column, row)
   tab.press("n")
@@ -98,7 +113,14 @@ pub fn saved(tab: BrowserTab) -> Map<Text, Text> {
   Map.of(tab.stored_keys(:local), key => (key, tab.stored(:local, key) else panic("it's listed")))
 }
 
-// Saves a night's towers as another tab would. They're given as JSON, with commas between.
-pub fn store_towers(tab: BrowserTab, night: Int, plan: Str, is_heard: Bool = true) {
-  tab.store(:local, "logbook/{night}/towers", "[{plan}]", is_heard: is_heard)
+// A tower as storage holds it. It's spelled out, since the page's own encoder would follow a change
+// that old saves can't. Columns and rows count from 1 here too.
+pub fn tower_json(kind: Str, cut: Int, mouth: Str, column: Int, row: Int) -> Text {
+  plot = "\{\"column\":{column - 1},\"row\":{row - 1}}"
+  "\{\"plot\":{plot},\"pipe\":\{\"kind\":\"{kind}\",\"cut\":{cut}},\"mouth\":\"{mouth}\"}"
+}
+
+// Saves a night's towers as another tab would. Each is what `tower_json` gives.
+pub fn store_towers(tab: BrowserTab, night: Int, plan: [Text], is_heard: Bool = true) {
+  tab.store(:local, "logbook/{night}/towers", "[{plan.join(",")}]", is_heard: is_heard)
 }

@@ -1,14 +1,11 @@
 // Whatever happens in the middle of a drag, it changes only what it took hold of, and what's shown
 // afterward is what's saved.
 import test_tabs { BrowserTab, css, open_tab }
-import ./helpers { Ear, open_calm, select, towers }
+import ./helpers { Ear, five_flutes, open_at, select, towers }
 import ./rules/pipe { Pipe }
 import ./sound/speaker { Speaker }
 
 with test_tabs, Speaker = Ear {}
-
-// The D4 flute at column 3, row 2 is dragged. The keeper would select the E4 flute behind it.
-const five_flutes = "/?night=1&towers=faakfcbamgdbaohecaohfdakf"
 
 type Handle = body | grip | slider
 
@@ -84,7 +81,7 @@ test "an interrupted drag is abandoned, stopped or carried on, and later cuts ar
   handle = each(Handle.slider, Handle.grip, Handle.body)
   interruption = Interruption.all[each(0..Interruption.all.size)]
   (width, height) = if interruption == :tablet_turns { (768, 1024) } else { (390, 800) }
-  tab = open_calm(width, height, five_flutes, is_touched: true)
+  tab = open_at(width, height, five_flutes, is_calm: true, is_touched: true)
   select(tab, 3, 2)
   (target, spots) = path(tab, handle)
   tab.finger_down(target, spots[0].0, spots[0].1)
@@ -111,7 +108,7 @@ test "an interrupted drag is abandoned, stopped or carried on, and later cuts ar
 }
 
 test "once a key has stopped a slider's drag, moving the mouse cuts nothing" {
-  tab = open_calm(1366, 768, five_flutes)
+  tab = open_at(1366, 768, five_flutes, is_calm: true)
   select(tab, 3, 2)
   (_, spots) = path(tab, :slider)
   tab.point_at("Length", spots[0].0, spots[0].1)

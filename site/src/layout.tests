@@ -1,7 +1,7 @@
 // What has to be on the screen together, and what must never be covered.
-import test_tabs { BoundingBox, BrowserTab, css, open_blank_tab }
+import test_tabs { BoundingBox, BrowserTab, css }
 import ./helpers { Ear, advice, ask_twice, open_at, pin, play_storm, select }
-import ./rules/calendar { NightNumber }
+import ./rules/calendar
 import ./rules/headland { Tower }
 import ./rules/night { Night }
 import ./rules/pipe { Pipe }
@@ -213,14 +213,6 @@ test "in any window, Pin and Pull down are on the title's line, and within the w
 
 fn middle(box: BoundingBox) -> Int { (box.y + box.height / 2.0).round().to_int_clamped(0, 9999) }
 
-fn open_phone(is_touched: Bool, number: NightNumber) -> BrowserTab {
-  tab = open_blank_tab()
-  if is_touched { tab.add_touch_screen() }
-  tab.resize(390, 800)
-  tab.visit("/?night={number}")
-  tab
-}
-
 fn expect_two_rows(tab: BrowserTab) {
   parts = tab.bounding_boxes(css("h1, #nights, .tools button"))
   expect parts.size == 6 and Set.of(parts.map(middle)).size == 2
@@ -236,7 +228,7 @@ test "a phone's top bar has two rows, for a finger or a mouse, however long the 
   set_time_limit(120s)
 
   // Night 292, "The Cromarty Farewell", is as wide as any.
-  tab = open_phone(each(true, false), each(1, 4, 26, 292))
+  tab = open_at(390, 800, "/?night={each(1, 4, 26, 292)}", is_touched: each(true, false))
   expect_two_rows(tab)
   expect tab.bounding_box(css("h1")).height < 25.0
   expect tab.bounding_box(css("#nights > span")).height < 20.0

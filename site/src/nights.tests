@@ -1,6 +1,7 @@
 import test_tabs { css, open_blank_tab, open_tab, wait }
 import ./helpers {
-  Ear, build_three_blind_mice, go_to, play_storm, raise, raise_for, store_towers, towers, turf,
+  Ear, build_three_blind_mice, go_to, play_storm, raise, raise_for, stars, store_towers, tower_json,
+  towers, turf,
 }
 import ./sound/speaker { Speaker }
 
@@ -29,8 +30,7 @@ test "each night keeps its towers and its best stars, through a reload" {
   expect towers(tab) == ["G4"]
   go_to(tab, "Three Blind Mice")
   expect towers(tab) == ["D4", "E4"]
-  tab.click(css("#nights"))
-  expect tab.texts(css(".star-row"))[..2] == ["★★★", "☆☆☆"]
+  expect stars(tab)[..2] == ["★★★", "☆☆☆"]
 }
 
 test "leaving in the middle of a storm stops it, and earns nothing" {
@@ -42,8 +42,7 @@ test "leaving in the middle of a storm stops it, and earns nothing" {
   expect tab.is_visible("Gust 1 wants A4") and tab.count(css(".mark")) == 0
   tab.click(css("#gust-20"))
   go_to(tab, "Three Blind Mice")
-  tab.click(css("#nights"))
-  expect tab.texts(css(".star-row"))[..4] == ["☆☆☆", "☆☆☆", "☆☆☆", "☆☆☆"]
+  expect stars(tab)[..4] == ["☆☆☆", "☆☆☆", "☆☆☆", "☆☆☆"]
 }
 
 test "a horn keeps the flute's note, and jumps a fifth in the strong gusts" {
@@ -74,8 +73,8 @@ test "two tabs build on the same headland without losing a tower" {
 test "a tab that hasn't yet heard of another's tower doesn't erase it" {
   tab = open_tab("/")
   raise(tab, 3, 3)
-  tower = `{"plot":{"column":1,"row":2},"pipe":{"kind":"flute","cut":14},"mouth":"south"}`
-  store_towers(tab, 1, tower, is_heard: false)
+  tower = tower_json("flute", 14, "south", 2, 3)
+  store_towers(tab, 1, [tower], is_heard: false)
   tab.click(each(turf(5, 3), "Longer", "Undo", "Clear the headland"))
   expect towers(tab) == ["C4"] and tab.is_disabled("Undo")
   expect tab.has_text(css(".toast"), "Another tab had changed these towers")
@@ -118,16 +117,4 @@ test "an uncharted night can be won, and brings another into the list" {
   go_to(tab, "Three Blind Mice")
   tab.click(css("#nights"))
   expect tab.texts(css("[role=option] .title"))[8..] == ["The Biscay Reel", "The Viking Lullaby"]
-}
-
-test "a logbook that the first version saved opens on the same night, with its tower and stars" {
-  tower = `{"plot":{"column":1,"row":2},"pipe":{"kind":"reed","cut":14},"mouth":"south"}`
-  tab = open_blank_tab()
-  tab.store(:local, "logbook", `{"plans":[[365,[` + tower + `]]],"stars":[[2,1]]}`)
-  tab.store(:local, "night", "365")
-  tab.visit("/")
-  expect tab.is_visible("D4 reed facing south, column 2, row 3")
-  expect tab.texts(css(".report tbody tr")) == ["D4 reed 16 kn S, head-on 16 kn 8 kn Plays D4"]
-  tab.click(css("#nights"))
-  expect tab.texts(css(".star-row"))[..3] == ["☆☆☆", "★☆☆", "☆☆☆"]
 }

@@ -1,11 +1,10 @@
 // What the keeper says and does when towers are pinned.
 import test_tabs { BrowserTab, css, open_tab }
-import ./helpers { Ear, advice, ask_twice, expect_pins, link, pin, play_storm }
+import ./helpers { Ear, advice, ask_twice, expect_pins, five_flutes, link, pin, play_storm }
 import ./sound/speaker { Speaker }
 
 with test_tabs, Speaker = Ear {}
 
-const two_e_flutes = "/?night=1&towers=faakfcbamgdbaohecaohfdakf"
 const back_flute = "E4 flute facing south-west, pinned, column 6, row 1"
 const mends_two_howls = "That takes none missing and 2 howls to none missing and no howls."
 
@@ -15,7 +14,7 @@ fn expect_three_stars(tab: BrowserTab) {
 }
 
 test "pinning the flute that he'd pull down has him pull down its twin" {
-  tab = open_tab(two_e_flutes)
+  tab = open_tab(five_flutes)
   ask_twice(tab)
   expect advice(tab)[0] == "Pull down the E4 flute at column 6, row 1."
   tab.press("n")
@@ -78,7 +77,7 @@ test "five pins change no score, no link and no advice about a sixth tower, and 
 }
 
 test "once a cut has taken a pin off, he picks that tower again, though the cut is undone" {
-  tab = open_tab(two_e_flutes)
+  tab = open_tab(five_flutes)
   pin(tab, 6, 1)
   tab.press("r")
   expect tab.is_visible("D♯4 flute facing south-west, column 6, row 1")
@@ -109,7 +108,7 @@ test "if the pins leave him no step, he names, marks and selects a tower to unpi
 }
 
 test "with every tower pinned, doing as he says still ends in three stars" {
-  tab = open_tab(two_e_flutes)
+  tab = open_tab(five_flutes)
   for (column, row) in [(6, 1), (3, 2), (4, 2), (5, 3), (6, 4)] { pin(tab, column, row) }
   ask_twice(tab)
   while advice(tab) != ["Now let the storm in."] {

@@ -1,24 +1,25 @@
 // When a pin goes on, when it stays and when it comes off.
 import test_tabs { BrowserTab, css, open_tab }
-import ./helpers { Ear, expect_pins, go_to, link, pin, saved, select, store_towers, towers }
+import ./helpers {
+  Ear, expect_pins, five_flutes, go_to, link, pin, saved, select, store_towers, towers,
+}
 import ./sound/speaker { Speaker }
 
 with test_tabs, Speaker = Ear {}
 
-const two_e_flutes = "/?night=1&towers=faakfcbamgdbaohecaohfdakf"
 const back_flute = "E4 flute facing south-west, pinned, column 6, row 1"
 const front_flute = "E4 flute facing south-west, pinned, column 6, row 4"
 
 // The flute at the back is left selected.
 fn both_pinned() -> BrowserTab {
-  tab = open_tab(two_e_flutes)
+  tab = open_tab(five_flutes)
   for row in [4, 1] { pin(tab, 6, row) }
   expect_pins(tab, [back_flute, front_flute])
   tab
 }
 
 test "Pin and N each pin and unpin the selected tower, and a held N does so once" {
-  tab = open_tab(two_e_flutes)
+  tab = open_tab(five_flutes)
   tab.press("n")
   expect_pins(tab, [])
   select(tab, 6, 1)
@@ -37,7 +38,7 @@ test "Pin and N each pin and unpin the selected tower, and a held N does so once
 }
 
 test "a pin isn't saved, linked or undone, and neither makes a sound nor stops a storm" {
-  tab = open_tab(two_e_flutes)
+  tab = open_tab(five_flutes)
   select(tab, 6, 4)
   for key in ["x", "ctrl+z"] { tab.press(key) }
   select(tab, 6, 1)
@@ -46,7 +47,7 @@ test "a pin isn't saved, linked or undone, and neither makes a sound nor stops a
   tab.press("n")
   expect tab.is_visible("The storm is playing Three Blind Mice…")
   expect Speaker.play.calls.size == plays and saved(tab) == logbook
-  expect link(tab) == two_e_flutes
+  expect link(tab) == five_flutes
   for (button, standing) in [("Redo", 4), ("Undo", 5)] {
     tab.click(button)
     expect towers(tab).size == standing
@@ -57,10 +58,10 @@ test "a pin isn't saved, linked or undone, and neither makes a sound nor stops a
 test "cutting, turning, moving or pulling down takes off that pin alone, and Undo leaves it off" {
   tab = both_pinned()
   tab.press(each("r", "e", "a", "x"))
-  expect link(tab) != two_e_flutes
+  expect link(tab) != five_flutes
   expect_pins(tab, [front_flute])
   tab.click("Undo")
-  expect link(tab) == two_e_flutes
+  expect link(tab) == five_flutes
   expect_pins(tab, [front_flute])
 }
 
@@ -77,7 +78,7 @@ test "Clear and Undo take off the pins of the towers that go, for good" {
   tab = both_pinned()
   (away, back) = each(("Clear the headland", "Undo"), ("Undo", "Redo"))
   for button in [away, back] { tab.click(button) }
-  expect link(tab) == two_e_flutes
+  expect link(tab) == five_flutes
   expect_pins(tab, [])
 }
 
@@ -122,12 +123,12 @@ test "a pin comes off even if one key both keeps a cut and undoes it" {
   drag(tab, :grip)
   tab.press("ctrl+z")
   tab.pointer_up()
-  expect link(tab) == two_e_flutes
+  expect link(tab) == five_flutes
   expect_pins(tab, [front_flute])
 }
 
 test "N during a pull keeps the cut, and pins the pipe as it's cut" {
-  tab = open_tab(two_e_flutes)
+  tab = open_tab(five_flutes)
   select(tab, 6, 1)
   drag(tab, :grip)
   tab.press("n")
@@ -160,7 +161,7 @@ test "pins belong to one tab, follow another's changes, and go with the night or
 test "a pin comes off when another tab's change is first found by a refused save" {
   tab = both_pinned()
   plan = tab.stored(:local, "logbook/1/towers") else panic("the link's towers were saved")
-  store_towers(tab, 1, "", is_heard: false)
+  store_towers(tab, 1, [], is_heard: false)
   tab.press("e")
   expect towers(tab) == []
   tab.store(:local, "logbook/1/towers", plan)

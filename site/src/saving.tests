@@ -1,7 +1,8 @@
 // What's kept between visits, and what two tabs can do to it.
 import test_tabs { BrowserTab, css, open_blank_tab, open_tab, wait }
 import ./helpers {
-  Ear, go_to, link, play_storm, raise, saved, select, store_towers, three_flutes, towers,
+  Ear, go_to, link, play_storm, raise, saved, select, stars, store_towers, three_flutes, tower_json,
+  towers,
 }
 import ./sound/speaker { Speaker }
 
@@ -27,14 +28,6 @@ fn open_both_nights(browser: Str) -> BrowserTab {
   tab
 }
 
-// The first two nights' stars.
-fn stars(tab: BrowserTab) -> List<Text> {
-  tab.click(css("#nights"))
-  rows = tab.texts(css("[role=option] .star-row"))
-  tab.press("escape")
-  copy rows[..2]
-}
-
 test "stars and another night's turn that are saved in the same instant are both kept" {
   (playing, building) = (open_both_nights("one"), open_both_nights("two"))
   playing.visit("/?night=1")
@@ -46,26 +39,28 @@ test "stars and another night's turn that are saved in the same instant are both
   })
 
   go_to(tab, "Three Blind Mice")
-  expect towers(tab) == ["D4", "C4", "E4"] and stars(tab) == ["★★★", "☆☆☆"]
+  expect towers(tab) == ["D4", "C4", "E4"] and stars(tab)[..2] == ["★★★", "☆☆☆"]
   go_to(tab, "Frère Jacques")
   expect tab.is_visible("E4 flute facing north-west, column 6, row 1")
 }
 
-// The page once kept everything in this one record. It has the three flutes, and night 2's one.
-fn old_logbook(stars: Str) -> Text {
-  `{"plans":[[1,[`
-    + `{"plot":{"column":1,"row":2},"pipe":{"kind":"flute","cut":10},"mouth":"south_west"},`
-    + `{"plot":{"column":2,"row":1},"pipe":{"kind":"flute","cut":12},"mouth":"west"},`
-    + `{"plot":{"column":4,"row":1},"pipe":{"kind":"flute","cut":14},"mouth":"north_west"}]],[2,[`
-    + `{"plot":{"column":5,"row":0},"pipe":{"kind":"flute","cut":10},"mouth":"south_west"}]]],`
-    + `"stars":`
-    + stars
-    + `}`
+// The page once kept everything in one record. Each of `plans` is a night's number and its towers.
+fn old_record(plans: [(Int, List<Text>)], stars: Str) -> Text {
+  nights = plans.map(((number, plan)) => "[{number},[{plan.join(",")}]]")
+  "\{\"plans\":[{nights.join(",")}],\"stars\":{stars}}"
 }
 
+const three_flutes_json: List<Text> = [
+  tower_json("flute", 10, "south_west", 2, 3),
+  tower_json("flute", 12, "west", 3, 2),
+  tower_json("flute", 14, "north_west", 5, 2),
+]
+
+// The old record has the three flutes, and night 2's one.
 fn open_old(address: Str, stars: Str, browser: Str = "tab") -> BrowserTab {
   tab = open_blank_tab(browser: browser)
-  tab.store(:local, "logbook", old_logbook(stars))
+  lone_flute = tower_json("flute", 10, "south_west", 6, 1)
+  tab.store(:local, "logbook", old_record([(1, three_flutes_json), (2, [lone_flute])], stars))
   tab.visit(address)
   tab.set_frame_rate(4)
   tab
@@ -112,18 +107,18 @@ test "whatever two tabs save in the same instant, each keeps its towers, and no 
   expect towers_on(merged, 1) == shown[0]
   expect towers_on(merged, 2) == if other_night == 2 { shown[1] } else { one_flute }
   is_played = job == :storm or other_night == 1
-  expect stars(merged) == [if is_played { "★★★" } else { "☆☆☆" }, "★☆☆"]
+  expect stars(merged)[..2] == [if is_played { "★★★" } else { "☆☆☆" }, "★☆☆"]
 }
 
 test "the one record of old opens, and a night that's cleared stays so, with its stars" {
   tab = open_old("/?night=2", "[[1,3]]")
   expect link(tab) == one_flute and towers_on(tab, 1) == three_flutes
-  expect stars(tab) == ["★★★", "☆☆☆"]
+  expect stars(tab)[..2] == ["★★★", "☆☆☆"]
   tab.click("Clear the headland")
   tab.reload()
-  expect towers(tab) == [] and stars(tab) == ["★★★", "☆☆☆"]
+  expect towers(tab) == [] and stars(tab)[..2] == ["★★★", "☆☆☆"]
   play_storm(tab)
-  expect towers_on(tab, 2) == one_flute and stars(tab) == ["★★★", "☆☆☆"]
+  expect towers_on(tab, 2) == one_flute and stars(tab)[..2] == ["★★★", "☆☆☆"]
 }
 
 test "a storm doesn't lower the stars that another tab has won, even if the news hasn't come" {
@@ -131,7 +126,7 @@ test "a storm doesn't lower the stars that another tab has won, even if the news
   tab.store(:local, "logbook/1/stars", "2", is_heard: false)
   play_storm(tab)
   tab.reload()
-  expect stars(tab) == ["★★☆", "☆☆☆"]
+  expect stars(tab)[..2] == ["★★☆", "☆☆☆"]
 }
 
 const no_room = css(".toast", showing: "Your changes couldn't be saved on this device.")
@@ -148,7 +143,7 @@ fn open_with_no_room() -> BrowserTab {
 
 test "while there's no room the page says so, and the next save that works keeps all that's shown" {
   tab = open_with_no_room()
-  expect tab.count(no_room) == 1 and stars(tab) == ["★★★", "☆☆☆"]
+  expect tab.count(no_room) == 1 and stars(tab)[..2] == ["★★★", "☆☆☆"]
   tab.click("Try again")
   expect tab.count(no_room) == 1
   tab.set_storage_full(false)
@@ -156,17 +151,17 @@ test "while there's no room the page says so, and the next save that works keeps
   wait(1s)
   expect tab.count(no_room) == 0
   tab.visit("/?night=1")
-  expect towers(tab) == ["D4", "C4", "E4", "G4"] and stars(tab) == ["★★★", "☆☆☆"]
+  expect towers(tab) == ["D4", "C4", "E4", "G4"] and stars(tab)[..2] == ["★★★", "☆☆☆"]
 }
 
 test "towers that there was no room for don't later erase another tab's" {
   tab = open_with_no_room()
   tab.set_storage_full(false)
-  tower = `{"plot":{"column":1,"row":2},"pipe":{"kind":"flute","cut":14},"mouth":"south"}`
-  store_towers(tab, 1, tower, is_heard: each(true, false))
+  tower = tower_json("flute", 14, "south", 2, 3)
+  store_towers(tab, 1, [tower], is_heard: each(true, false))
   raise(tab, 4, 4)
   tab.visit("/?night=1")
-  expect towers(tab) == ["C4"] and stars(tab) == ["★★★", "☆☆☆"]
+  expect towers(tab) == ["C4"] and stars(tab)[..2] == ["★★★", "☆☆☆"]
 }
 
 test "a damaged value is owned up to until it's set aside, and costs nothing else" {
@@ -177,8 +172,19 @@ test "a damaged value is owned up to until it's set aside, and costs nothing els
   expect tab.count(warning) == 0
   tab.store(:local, key, damaged)
   tab.reload()
-  expect tab.count(warning) == 1 and towers(tab).size == 3 and stars(tab) == ["★★★", "☆☆☆"]
+  expect tab.count(warning) == 1 and towers(tab).size == 3 and stars(tab)[..2] == ["★★★", "☆☆☆"]
   raise(tab, 6, 4)
   tab.reload()
   expect tab.count(warning) == 0 and tab.stored(:local, "{key}.unread") == damaged
+}
+
+test "a logbook that the first version saved opens on the same night, with its tower and stars" {
+  tower = tower_json("reed", 14, "south", 2, 3)
+  tab = open_blank_tab()
+  tab.store(:local, "logbook", old_record([(365, [tower])], "[[2,1]]"))
+  tab.store(:local, "night", "365")
+  tab.visit("/")
+  expect tab.is_visible("D4 reed facing south, column 2, row 3")
+  expect tab.texts(css(".report tbody tr")) == ["D4 reed 16 kn S, head-on 16 kn 8 kn Plays D4"]
+  expect stars(tab)[..3] == ["☆☆☆", "★☆☆", "☆☆☆"]
 }

@@ -1,7 +1,7 @@
 // The plots stay where they are on the screen while towers are worked on. These tests' Chromium
 // has no scroll bar, so test/scroll_bar.mjs tries that.
 import test_tabs { BoundingBox, BrowserTab, css, open_tab }
-import ./helpers { Ear, advice, open_calm, play_storm, raise, three_flutes, towers, turf }
+import ./helpers { Ear, advice, open_at, play_storm, raise, three_flutes, towers, turf }
 import ./sound/speaker { Speaker }
 
 with test_tabs, Speaker = Ear {}
@@ -13,7 +13,7 @@ fn plots(tab: BrowserTab) -> List<BoundingBox> { tab.bounding_boxes(css(".turf r
 test "on a laptop, a tower is dragged and another raised, and no plot moves" {
   set_time_limit(120s)
   (width, height) = each((1280, 720), (1366, 650), (1536, 730), (1024, 768), (1366, 768))
-  tab = open_calm(width, height, three_flutes)
+  tab = open_at(width, height, three_flutes, is_calm: true)
   at_first = plots(tab)
   tab.point_at(field, 410.0, 284.0)
   tab.pointer_down()
@@ -73,7 +73,7 @@ fn work(tab: BrowserTab, job: Work) {
 test "in any window, however it's scrolled, no work on the towers moves a plot" {
   set_time_limit(120s)
   width = each(390, 768, 1024, 1920)
-  tab = open_calm(width, 650, three_flutes)
+  tab = open_at(width, 650, three_flutes, is_calm: true)
   tab.set_frame_rate(4)
 
   // A verdict and a selected tower both take room, which the work then gives back.
@@ -93,7 +93,7 @@ test "in any window, however it's scrolled, no work on the towers moves a plot" 
 }
 
 test "a carried tower stays under the pointer if the page is scrolled" {
-  tab = open_calm(1280, 720, three_flutes)
+  tab = open_at(1280, 720, three_flutes, is_calm: true)
   work(tab, :press)
   tab.scroll_by(css(".field"), 0.0, 60.0)
   expect tab.bounding_box(css(".game")).y == -60.0
@@ -104,7 +104,7 @@ test "a carried tower stays under the pointer if the page is scrolled" {
 test "advice that goes during a drag moves no plot" {
   set_time_limit(120s)
   width = each(390, 1024)
-  tab = open_calm(width, 650, three_flutes)
+  tab = open_at(width, 650, three_flutes, is_calm: true)
   tab.press("k")
   scroll_to_the_end(tab, width)
   work(tab, :press)

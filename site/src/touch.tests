@@ -1,14 +1,12 @@
 // A finger on a phone does what a mouse does on the same spot.
 import test_tabs { BrowserTab, css }
-import ./helpers { Ear, open_calm, play_storm, three_flutes, towers, turf }
+import ./helpers { Ear, open_phone, play_storm, three_flutes, towers, turf }
 import ./sound/speaker { Speaker }
 
 with test_tabs, Speaker = Ear {}
 
 // The picture is wider than a phone, so points are given in pixels from the page's corner.
 const page = css(".game")
-
-fn open_phone(address: Str) -> BrowserTab { open_calm(390, 800, address, is_touched: true) }
 
 fn tap_at(tab: BrowserTab, x: F64, y: F64) {
   tab.finger_down(page, x, y)

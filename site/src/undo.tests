@@ -1,5 +1,7 @@
 import test_tabs { BrowserTab, css, open_tab }
-import ./helpers { Ear, build_three_blind_mice, go_to, play_storm, raise, store_towers, towers }
+import ./helpers {
+  Ear, build_three_blind_mice, go_to, play_storm, raise, store_towers, tower_json, towers,
+}
 import ./sound/speaker { Speaker }
 
 with test_tabs, Speaker = Ear {}
@@ -169,9 +171,9 @@ test "a cut that follows another tab's is a step of its own, even if the news ca
   tab = open_tab("/")
   raise(tab, 3, 3)
   tab.click("Longer")
-  tower = `{"plot":{"column":2,"row":2},"pipe":{"kind":"flute","cut":14},"mouth":"south"}`
+  tower = tower_json("flute", 14, "south", 3, 3)
   is_heard = each(true, false)
-  store_towers(tab, 1, tower, is_heard: is_heard)
+  store_towers(tab, 1, [tower], is_heard: is_heard)
   if not is_heard { tab.click("Longer") }
   tab.click("Longer")
   expect towers(tab) == ["B3"]
