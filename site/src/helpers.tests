@@ -1,4 +1,4 @@
-import test_tabs { BrowserTab, css, open_blank_tab, wait }
+import test_tabs { BrowserTab, css, open_blank_tab, open_tab, wait }
 import ./sound/cue { Cue }
 import ./sound/speaker { Speaker }
 
@@ -123,4 +123,16 @@ pub fn tower_json(kind: Str, cut: Int, mouth: Str, column: Int, row: Int) -> Tex
 // Saves a night's towers as another tab would. Each is what `tower_json` gives.
 pub fn store_towers(tab: BrowserTab, night: Int, plan: [Text], is_heard: Bool = true) {
   tab.store(:local, "logbook/{night}/towers", "[{plan.join(",")}]", is_heard: is_heard)
+}
+
+// The five flutes' two E4s, once they're pinned.
+pub const back_flute = "E4 flute facing south-west, pinned, column 6, row 1"
+pub const front_flute = "E4 flute facing south-west, pinned, column 6, row 4"
+
+// The flute at the back is left selected.
+pub fn both_pinned() -> BrowserTab {
+  tab = open_tab(five_flutes)
+  for row in [4, 1] { pin(tab, 6, row) }
+  expect_pins(tab, [back_flute, front_flute])
+  tab
 }

@@ -1,11 +1,12 @@
 // What the keeper says and does when towers are pinned.
 import test_tabs { BrowserTab, css, open_tab }
-import ./helpers { Ear, advice, ask_twice, expect_pins, five_flutes, link, pin, play_storm }
+import ./helpers {
+  Ear, advice, ask_twice, back_flute, expect_pins, five_flutes, link, pin, play_storm,
+}
 import ./sound/speaker { Speaker }
 
 with test_tabs, Speaker = Ear {}
 
-const back_flute = "E4 flute facing south-west, pinned, column 6, row 1"
 const mends_two_howls = "That takes none missing and 2 howls to none missing and no howls."
 
 fn expect_three_stars(tab: BrowserTab) {

@@ -1,22 +1,13 @@
-// When a pin goes on, when it stays and when it comes off.
-import test_tabs { BrowserTab, css, open_tab }
+// When a pin goes on, when it stays and when it comes off. What a drag does to one is in
+// drag_interruptions.tests.
+import test_tabs { open_tab }
 import ./helpers {
-  Ear, expect_pins, five_flutes, go_to, link, pin, saved, select, store_towers, towers,
+  Ear, back_flute, both_pinned, expect_pins, five_flutes, front_flute, go_to, link, pin, saved,
+  select, store_towers, towers,
 }
 import ./sound/speaker { Speaker }
 
 with test_tabs, Speaker = Ear {}
-
-const back_flute = "E4 flute facing south-west, pinned, column 6, row 1"
-const front_flute = "E4 flute facing south-west, pinned, column 6, row 4"
-
-// The flute at the back is left selected.
-fn both_pinned() -> BrowserTab {
-  tab = open_tab(five_flutes)
-  for row in [4, 1] { pin(tab, 6, row) }
-  expect_pins(tab, [back_flute, front_flute])
-  tab
-}
 
 test "Pin and N each pin and unpin the selected tower, and a held N does so once" {
   tab = open_tab(five_flutes)
@@ -87,53 +78,6 @@ test "the keeper's plan leaves a pin only on a tower that's in it" {
   pin(tab, 3, 2)
   for button in ["Show the keeper's plan", "Show me", "Undo"] { tab.click(button) }
   expect_pins(tab, ["D4 flute facing west, pinned, column 3, row 2"])
-}
-
-type Handle = body | grip
-
-// This carries the flute at the back one plot west, or pulls it to C♯4, and doesn't let go.
-fn drag(tab: BrowserTab, handle: Handle) {
-  (from, to) = match handle {
-    :body => ((762.0, 150.0), (656.0, 150.0))
-    :grip => ((792.0, 122.0), (792.0, 107.0))
-  }
-
-  tab.point_at(css(".field"), from.0, from.1)
-  tab.pointer_down()
-  tab.point_at(css(".field"), to.0, to.1)
-  expect tab.count(css(".landing")) == 1 and towers(tab).has("C♯4") == (handle == :grip)
-}
-
-test "a drag keeps the pin if it's abandoned, and not if it's let go" {
-  handle = each(Handle.body, Handle.grip)
-  tab = both_pinned()
-  drag(tab, handle)
-  tab.press("escape")
-  tab.pointer_up()
-  expect_pins(tab, [back_flute, front_flute])
-
-  select(tab, 6, 1)
-  drag(tab, handle)
-  tab.pointer_up()
-  expect_pins(tab, [front_flute])
-}
-
-test "a pin comes off even if one key both keeps a cut and undoes it" {
-  tab = both_pinned()
-  drag(tab, :grip)
-  tab.press("ctrl+z")
-  tab.pointer_up()
-  expect link(tab) == five_flutes
-  expect_pins(tab, [front_flute])
-}
-
-test "N during a pull keeps the cut, and pins the pipe as it's cut" {
-  tab = open_tab(five_flutes)
-  select(tab, 6, 1)
-  drag(tab, :grip)
-  tab.press("n")
-  tab.pointer_up()
-  expect_pins(tab, ["C♯4 flute facing south-west, pinned, column 6, row 1"])
 }
 
 test "pins belong to one tab, follow another's changes, and go with the night or at a reload" {

@@ -1,12 +1,11 @@
 // The plots stay where they are on the screen while towers are worked on. These tests' Chromium
 // has no scroll bar, so test/scroll_bar.mjs tries that.
 import test_tabs { BoundingBox, BrowserTab, css, open_tab }
+import ./drag_helpers { Flute, d4_flute, foot, grip, mouse_drag, mouse_move }
 import ./helpers { Ear, advice, open_at, play_storm, raise, three_flutes, towers, turf }
 import ./sound/speaker { Speaker }
 
 with test_tabs, Speaker = Ear {}
-
-const field = css(".field")
 
 fn plots(tab: BrowserTab) -> List<BoundingBox> { tab.bounding_boxes(css(".turf rect")) }
 
@@ -15,10 +14,9 @@ test "on a laptop, a tower is dragged and another raised, and no plot moves" {
   (width, height) = each((1280, 720), (1366, 650), (1536, 730), (1024, 768), (1366, 768))
   tab = open_at(width, height, three_flutes, is_calm: true)
   at_first = plots(tab)
-  tab.point_at(field, 410.0, 284.0)
-  tab.pointer_down()
+  mouse_drag(tab, [foot(3, 2)])
   expect plots(tab) == at_first
-  tab.point_at(field, 482.0, 346.0)
+  mouse_move(tab, foot(4, 3))
   tab.pointer_up()
   expect tab.is_visible("D4 flute facing west, column 4, row 3") and plots(tab) == at_first
   tab.press("escape")
@@ -52,16 +50,12 @@ type Work =
 fn work(tab: BrowserTab, job: Work) {
   match job {
     :deselect => tab.press("escape")
-    :press => {
-      tab.point_at(field, 410.0, 284.0)
-      tab.pointer_down()
-    }
-    :carry => tab.point_at(field, 482.0, 346.0)
+    :press => mouse_drag(tab, [foot(3, 2)])
+    :carry => mouse_move(tab, foot(4, 3))
     :drop | :keep_cut => tab.pointer_up()
     :pull_grip => {
-      tab.point_at(field, 512.0, 236.0)
-      tab.pointer_down()
-      tab.point_at(field, 512.0, 216.0)
+      dropped = Flute { ..d4_flute, column: 4, row: 3 }
+      mouse_drag(tab, [grip(dropped, 12), grip(dropped, 16)])
     }
     :raise => tab.click(turf(5, 4))
     :pull_down => tab.press("x")
