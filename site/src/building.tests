@@ -1,5 +1,6 @@
+// Raising a tower, and working on it at the workbench.
 import test_tabs { css, open_tab }
-import ./helpers { Ear, raise, towers, turf }
+import ./helpers { Ear, go_to, play_storm, raise, raise_for, towers, turf }
 import ./sound/speaker { Speaker }
 
 with test_tabs, Speaker = Ear {}
@@ -71,4 +72,21 @@ test "pulling a tower down frees its pipe, and leaves the others" {
   tab.click("Pull down")
   expect towers(tab) == ["G4"] and tab.is_visible("1 of 5 pipes in use")
   expect not tab.is_visible("Pull down")
+}
+
+test "a horn keeps the flute's note, and jumps a fifth in the strong gusts" {
+  tab = open_tab("/")
+  raise(tab, 3, 3)
+  expect tab.is_disabled("Horn")
+  go_to(tab, "Twinkle, Twinkle")
+  raise_for(tab, 3, "14", 3, 3)
+  expect tab.texts(css(".sound.howl")) == ["C5↑"]
+  tab.click("Horn")
+  expect tab.texts(css(".sound")) == ["G4↑"] and tab.texts(css(".length")) == ["8.0 m"]
+  play_storm(tab)
+  expect tab.texts(css(".names .played")) == ["C4", "C4", "G4", "G4", "G4"]
+
+  // The next tower is a horn too.
+  raise(tab, 5, 3)
+  expect tab.texts(css("aside h2")) == ["G4 horn"]
 }

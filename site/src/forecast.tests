@@ -1,3 +1,4 @@
+// What the sheet, the picture and the report show of the wind and the tune.
 import test_tabs { css, open_tab }
 import ./helpers { Ear, go_to, raise, raise_for, turf }
 import ./sound/speaker { Speaker }

@@ -1,3 +1,4 @@
+// What the page tests share. Those that drag have more in drag_helpers.tests.
 import test_tabs { BrowserTab, css, open_blank_tab, open_tab, wait }
 import ./sound/cue { Cue }
 import ./sound/speaker { Speaker }
@@ -17,6 +18,9 @@ pub const three_flutes = "/?night=1&towers=bcakfcbamgebaoh"
 // The same D4 flute is among these. Two are E4, in column 6, and the keeper would pull down the one
 // in row 1.
 pub const five_flutes = "/?night=1&towers=faakfcbamgdbaohecaohfdakf"
+
+// One move wins night 4 from these: the F4 horn at column 4, row 1 goes to column 3, row 2.
+pub const nearly_there = "/?night=4&towers=caafdedbkedabhffcbfgebbmhfabic"
 
 // Chromium takes each step much sooner in a calm tab, which has no weather to draw.
 pub fn open_at(
@@ -135,4 +139,10 @@ pub fn both_pinned() -> BrowserTab {
   for row in [4, 1] { pin(tab, 6, row) }
   expect_pins(tab, [back_flute, front_flute])
   tab
+}
+
+// He has told the whole of the one step that `nearly_there` needs.
+pub fn expect_whole_step(tab: BrowserTab) {
+  expect advice(tab)[0] == "Move the F4 horn at column 4, row 1 to column 3, row 2."
+  expect tab.is_visible("Do it") and tab.count(css(".chalk")) == 2
 }

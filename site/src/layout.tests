@@ -1,6 +1,8 @@
 // What has to be on the screen together, and what must never be covered.
-import test_tabs { BoundingBox, BrowserTab, css }
-import ./helpers { Ear, advice, ask_twice, open_at, pin, play_storm, select }
+import test_tabs { BoundingBox, BrowserTab, css, open_tab }
+import ./helpers {
+  Ear, advice, ask_twice, go_to, nearly_there, open_at, pin, play_storm, raise, select, turf,
+}
 import ./rules/calendar
 import ./rules/headland { Tower }
 import ./rules/night { Night }
@@ -189,7 +191,7 @@ test "a pin is clear of its tower's notes and grip, from the shortest pipe to th
 }
 
 test "a small laptop shows five pins, the workbench with Pin, and the whole score" {
-  tab = open_at(1366, 768, "/?night=4&towers=caafdedbkedabhffcbfgebbmhfabic")
+  tab = open_at(1366, 768, nearly_there)
   for (column, row) in [(3, 1), (5, 4), (6, 3), (5, 2), (6, 1)] { pin(tab, column, row) }
   play_storm(tab)
   expect tab.count(css(".pin")) == 5 and tab.attribute("Pin", "aria-pressed") == "true"
@@ -236,4 +238,29 @@ test "a phone's top bar has two rows, for a finger or a mouse, however long the 
     tab.resize(width, 800)
     expect_two_rows(tab)
   }
+}
+
+test "a laptop shows the headland, the bench and the whole score at once" {
+  tab = open_tab("/")
+  go_to(tab, each("Frère Jacques", "Drunken Sailor"))
+  raise(tab, 4, 4)
+  sheet = tab.bounding_box(css(".sheet"))
+  expect sheet.y + sheet.height <= 800.0 and not tab.overflows_horizontally(css("#bars"))
+}
+
+test "on a phone nothing spills over, and the score scrolls to the chosen gust" {
+  tab = open_tab("/")
+  tab.resize(360, 740)
+  go_to(tab, "Drunken Sailor")
+  tab.tap(turf(6, 1))
+  tab.press("left")
+  last = tab.bounding_box(css("#gust-20"))
+  expect last.x + last.width <= 360.0 and not tab.overflows_horizontally(css("html"))
+}
+
+test "a phone on its side has room beside the picture to scroll by" {
+  tab = open_tab("/")
+  tab.resize(844, 390)
+  stage = tab.bounding_box(css(".stage"))
+  expect stage.x > 100.0 and stage.y + stage.height <= 390.0
 }

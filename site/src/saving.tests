@@ -1,8 +1,8 @@
 // What's kept between visits, and what two tabs can do to it.
 import test_tabs { BrowserTab, css, open_blank_tab, open_tab, wait }
 import ./helpers {
-  Ear, go_to, link, play_storm, raise, saved, select, stars, store_towers, three_flutes, tower_json,
-  towers,
+  Ear, build_three_blind_mice, go_to, link, play_storm, raise, raise_for, saved, select, stars,
+  store_towers, three_flutes, tower_json, towers, turf,
 }
 import ./sound/speaker { Speaker }
 
@@ -187,4 +187,64 @@ test "a logbook that the first version saved opens on the same night, with its t
   expect tab.is_visible("D4 reed facing south, column 2, row 3")
   expect tab.texts(css(".report tbody tr")) == ["D4 reed 16 kn S, head-on 16 kn 8 kn Plays D4"]
   expect stars(tab)[..3] == ["☆☆☆", "★☆☆", "☆☆☆"]
+}
+
+test "each night keeps its towers and its best stars, through a reload" {
+  tab = open_tab("/")
+  build_three_blind_mice(tab)
+  play_storm(tab)
+  tab.click("Pull down")
+  play_storm(tab)
+  go_to(tab, "Frère Jacques")
+  raise(tab, 4, 4)
+  tab.reload()
+  expect towers(tab) == ["G4"]
+  go_to(tab, "Three Blind Mice")
+  expect towers(tab) == ["D4", "E4"]
+  expect stars(tab)[..2] == ["★★★", "☆☆☆"]
+}
+
+test "two tabs build on the same headland without losing a tower" {
+  (first, second) = (open_tab("/"), open_tab("/"))
+  raise_for(first, 1, "10", 2, 3)
+  raise_for(second, 2, "12", 3, 2)
+  first.click("Shorter")
+  expect towers(first) == ["D4", "F4"] and towers(second) == ["D4", "F4"]
+}
+
+test "a tab that hasn't yet heard of another's tower doesn't erase it" {
+  tab = open_tab("/")
+  raise(tab, 3, 3)
+  tower = tower_json("flute", 14, "south", 2, 3)
+  store_towers(tab, 1, [tower], is_heard: false)
+  tab.click(each(turf(5, 3), "Longer", "Undo", "Clear the headland"))
+  expect towers(tab) == ["C4"] and tab.is_disabled("Undo")
+  expect tab.has_text(css(".toast"), "Another tab had changed these towers")
+  raise(tab, 5, 3)
+  tab.reload()
+  expect towers(tab) == ["C4", "G4"]
+}
+
+test "the game can be played when storage is damaged or full" {
+  tab = open_blank_tab()
+  tab.store(:local, "logbook", "[nonsense")
+  tab.store(:local, "night", "0")
+  tab.visit("/")
+  tab.set_storage_full(true)
+  build_three_blind_mice(tab)
+  expect towers(tab) == ["C4", "D4", "E4"]
+}
+
+test "a logbook that can't be read is owned up to, and its text is kept" {
+  damaged = each("[nonsense", `{"plans":[],"stars":[[1,3],[2,4]]}`)
+  tab = open_tab("/")
+  expect tab.count(css(".toast")) == 0
+  tab.store(:local, "logbook", damaged)
+  tab.reload()
+  wait(1m)
+  expect tab.count(css(".toast"), showing: "Your saved towers and stars couldn't be read") == 1
+  raise(tab, 3, 3)
+  expect tab.stored(:local, "logbook.unread") == damaged
+  tab.reload()
+  expect tab.count(css(".toast")) == 0 and towers(tab) == ["G4"]
 }

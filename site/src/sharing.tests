@@ -1,3 +1,4 @@
+// Links that carry towers.
 import test_tabs { css, open_tab }
 import ./helpers { Ear, go_to, play_storm, raise, raise_for, towers }
 import ./sound/speaker { Speaker }

@@ -1,3 +1,4 @@
+// What the speaker is asked to play.
 import test_tabs { BrowserTab, css, open_tab, wait }
 import ./helpers { Ear, build_three_blind_mice, play_storm, raise }
 import ./rules/calendar

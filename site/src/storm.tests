@@ -1,3 +1,4 @@
+// Letting the storm in, and the score and the stars that it leaves.
 import test_tabs { css, open_tab, wait }
 import ./helpers { Ear, build_three_blind_mice, play_storm, raise, raise_for }
 import ./sound/speaker { Speaker }

@@ -1,3 +1,4 @@
+// Undo and Redo: what makes one step, and how long the steps are kept.
 import test_tabs { BrowserTab, css, open_tab }
 import ./helpers {
   Ear, build_three_blind_mice, go_to, play_storm, raise, store_towers, tower_json, towers,

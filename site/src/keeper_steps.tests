@@ -1,6 +1,6 @@
 // What the keeper says, marks and does.
 import test_tabs { BrowserTab, css, open_tab }
-import ./helpers { Ear, advice, ask_twice, link, play_storm, raise, stars, towers }
+import ./helpers { Ear, advice, ask_twice, link, nearly_there, play_storm, raise, stars, towers }
 import ./sound/speaker { Speaker }
 
 with test_tabs, Speaker = Ear {}
@@ -41,7 +41,7 @@ test "the first ask is a nudge, the second tells the step, and Do it makes it" {
 }
 
 test "he moves a tower, and then leaves the stars to the storm" {
-  tab = open_tab("/?night=4&towers=caafdedbkedabhffcbfgebbmhfabic")
+  tab = open_tab(nearly_there)
   tab.click("Ask the keeper")
   expect advice(tab)[0] == "Look at the F4 horn at column 4, row 1, in gust 10."
   expect tab.name_of(marked) == "F4 horn facing south-west, column 4, row 1"

@@ -1,7 +1,7 @@
 // What the keeper says and does when towers are pinned.
 import test_tabs { BrowserTab, css, open_tab }
 import ./helpers {
-  Ear, advice, ask_twice, back_flute, expect_pins, five_flutes, link, pin, play_storm,
+  Ear, advice, ask_twice, back_flute, expect_pins, five_flutes, link, nearly_there, pin, play_storm,
 }
 import ./sound/speaker { Speaker }
 
@@ -63,17 +63,16 @@ test "he lends a later tower of his plan if the first one's plot is pinned" {
 }
 
 test "five pins change no score, no link and no advice about a sixth tower, and outlast his step" {
-  address = "/?night=4&towers=caafdedbkedabhffcbfgebbmhfabic"
-  tab = open_tab(address)
+  tab = open_tab(nearly_there)
   for (column, row) in [(3, 1), (5, 4), (6, 3), (5, 2), (6, 1)] { pin(tab, column, row) }
   play_storm(tab)
   expect tab.texts(css(".tally li")) == ["18 of 20 played", "2 missing", "3 howls"]
-  expect link(tab) == address and tab.count(css(".pin")) == 5
+  expect link(tab) == nearly_there and tab.count(css(".pin")) == 5
   ask_twice(tab)
   expect advice(tab)[0] == "Move the F4 horn at column 4, row 1 to column 3, row 2."
   for button in ["Do it", "Undo"] {
     tab.click(button)
-    expect tab.count(css(".pin")) == 5 and (link(tab) == address) == (button == "Undo")
+    expect tab.count(css(".pin")) == 5 and (link(tab) == nearly_there) == (button == "Undo")
   }
 }
 
