@@ -9,7 +9,6 @@ const browser = await launch(process.env.SITE);
 after(() => browser.close());
 
 // These run in the page.
-const drawn = () => new Promise((resolve) => requestAnimationFrame(() => setTimeout(resolve)));
 const undo = () => document.querySelector("[aria-label=Undo]").click();
 
 function look() {
@@ -76,12 +75,12 @@ async function compare(mouse, finger) {
     await Promise.all([byMouse(mouse, path), byFinger(finger, path, [1, 6, 14][round % 3])]);
     const [wanted, found] = await Promise.all(
       [mouse, finger].map(async (tab) => {
-        await run(tab, drawn);
+        await tab.evaluate("nextFrame()");
         const towers = await run(tab, look);
 
         // A sixth tower is undone, so that there's always a pipe to spare.
         if (towers.length > 5) await run(tab, undo);
-        await run(tab, drawn);
+        await tab.evaluate("nextFrame()");
         return towers;
       }),
     );

@@ -12,7 +12,7 @@ async function follow(isPinned) {
   const click = async (selector) => {
     const start = performance.now();
     document.querySelector(selector).dispatchEvent(new MouseEvent("click", { bubbles: true }));
-    await new Promise((resolve) => requestAnimationFrame(() => setTimeout(resolve)));
+    await nextFrame();
     return performance.now() - start;
   };
 

@@ -17,7 +17,7 @@ async function build() {
   const before = look();
   for (const plot of [...document.querySelectorAll(".turf")].slice(0, 7)) {
     plot.dispatchEvent(new MouseEvent("click", { bubbles: true }));
-    await new Promise((resolve) => requestAnimationFrame(() => setTimeout(resolve)));
+    await nextFrame();
   }
 
   return [before, look()];

@@ -35,7 +35,7 @@ async function untilVerdict() {
 
 async function look() {
   document.querySelector("#nights").click();
-  await new Promise((resolve) => requestAnimationFrame(() => setTimeout(resolve)));
+  await nextFrame();
   return {
     towers: [...document.querySelectorAll(".turf[aria-label*=facing]")].map((it) => it.ariaLabel),
     stars: document.querySelector("[role=option][aria-selected=true] .star-row").textContent,

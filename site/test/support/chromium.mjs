@@ -90,7 +90,7 @@ export async function launch(site) {
     };
 
     await call("Page.enable");
-    await call("Page.addScriptToEvaluateOnNewDocument", { source: script });
+    await call("Page.addScriptToEvaluateOnNewDocument", { source: `${nextFrame}\n${script}` });
     await go(address);
     return { call, evaluate, go };
   }
@@ -127,4 +127,9 @@ async function untilDrawn() {
     if (performance.now() > 60_000) throw new Error("the page wasn't drawn");
     await new Promise((resolve) => setTimeout(resolve, 20));
   }
+}
+
+// Every page is given this, for the scripts' code that runs in it. It waits until a frame is drawn.
+function nextFrame() {
+  return new Promise((resolve) => requestAnimationFrame(() => setTimeout(resolve)));
 }
