@@ -1,6 +1,6 @@
 // Raising a tower, and working on it at the workbench.
 import test_tabs { css, open_tab }
-import ./helpers { Ear, go_to, play_storm, raise, raise_for, towers, turf }
+import ./helpers { Ear, go_to, play_storm, raise, raise_for, select, towers, turf }
 import ./sound/speaker { Speaker }
 
 with test_tabs, Speaker = Ear {}
@@ -89,4 +89,15 @@ test "a horn keeps the flute's note, and jumps a fifth in the strong gusts" {
   // The next tower is a horn too.
   raise(tab, 5, 3)
   expect tab.texts(css("aside h2")) == ["G4 horn"]
+}
+
+test "a swap to a kind that can't reach the note takes the nearest, and Undo takes back each swap" {
+  tab = open_tab("/?night=3&towers=bbaag")
+  select(tab, 2, 2)
+  for (button, fitted) in [
+    ("Horn", "C5 horn"), ("Flute", "C5 flute"), ("Undo", "C5 horn"), ("Undo", "D5 flute"),
+  ] {
+    tab.click(button)
+    expect tab.is_visible("{fitted} facing west, column 2, row 2")
+  }
 }

@@ -105,6 +105,24 @@ test "any other work ends a pull and keeps its cut, as a step of its own" {
   expect steps(tab, "Undo") == ["E4 flute W, glancing", "E4 flute SW, head-on", raised, ""]
 }
 
+test "a tower is still carried after work at the workbench, but not once another is selected" {
+  tab = holding_a_tower()
+  mouse_move(tab, body(4, 3))
+  is_left_behind = each(false, true)
+  if is_left_behind { select(tab, 6, 3) } else { tab.press_in("Face west", "enter") }
+  tab.pointer_up()
+  expect tab.is_visible(
+    if is_left_behind { unmoved } else { "G4 flute facing west, column 4, row 3" }
+  )
+}
+
+test "when a pull is canceled, the pipe is heard at its old length" {
+  tab = tab_with_steps()
+  drag_g4_by_finger(tab, each(Handle.grip, Handle.slider))
+  tab.cancel_touch()
+  expect Speaker.play.calls.last()?.args.cues[0].tones.map(tone => tone.pitch) == [67]
+}
+
 test "a storm that's let in during a pull plays on, with the cut kept" {
   tab = tab_with_steps()
   drag_g4_by_mouse(tab, :grip)
@@ -167,6 +185,17 @@ test "turning a phone abandons a drag of the slider, and later cuts are saved" {
   expect towers(tab) == ["E4", "C4", "E4"]
   tab.reload()
   expect towers(tab) == ["E4", "C4", "E4"]
+}
+
+test "a drag of the slider outlasts a change of height, as when a phone's bars come in" {
+  tab = open_phone(three_flutes)
+  select(tab, 3, 2)
+  finger_drag(tab, [thumb(tab, 12), thumb(tab, 18)])
+  tab.resize(390, 740)
+  expect towers(tab) == ["G♯3", "C4", "E4"]
+  tab.finger_up()
+  tab.reload()
+  expect towers(tab) == ["G♯3", "C4", "E4"]
 }
 
 // The D4 flute, of the five, at the start of a drag, halfway and at the end. Its pipe goes to B3

@@ -1,11 +1,12 @@
 // Drags that run their course: what begins one, who steers it, and what letting go does.
+// test/right_button.mjs tries the mouse's other button.
 import test_tabs { css, open_tab }
 import ./drag_helpers {
-  Handle, Place, body, drag_g4_by_finger, drag_g4_by_mouse, finger_drag, finger_move, foot,
-  g4_flute, g4_path, grip, holding_a_tower, is_drawn_at, mouse_drag, mouse_move, raised, sea, steps,
-  tab_with_steps, unmoved,
+  Flute, Handle, Place, body, d4_flute, drag_g4_by_finger, drag_g4_by_mouse, finger_drag,
+  finger_move, foot, g4_flute, g4_path, grip, holding_a_tower, is_drawn_at, mouse_drag, mouse_move,
+  path, raised, sea, steps, tab_with_steps, thumb, unmoved,
 }
-import ./helpers { Ear, raise, towers }
+import ./helpers { Ear, open_at, open_phone, raise, select, three_flutes, towers }
 import ./sound/speaker { Speaker }
 
 with test_tabs, Speaker = Ear {}
@@ -89,4 +90,45 @@ test "only the finger that began a drag steers it or ends it" {
   tab.finger_up()
   if not lifts_first { tab.finger_up(finger: 2) }
   expect tab.is_visible(outcome) and towers(tab).size == 1
+}
+
+test "a click or a tap at the end of the slider's track is saved, as one step" {
+  is_tap = each(false, true)
+  tab = if is_tap { open_phone(three_flutes) } else { open_at(1366, 768, three_flutes) }
+  select(tab, 3, 2)
+  if is_tap {
+    finger_drag(tab, [thumb(tab, 19)])
+    tab.finger_up()
+  } else {
+    mouse_drag(tab, [thumb(tab, 19)])
+    tab.pointer_up()
+  }
+
+  expect towers(tab) == ["G3", "C4", "E4"] and towers(open_tab("/")) == towers(tab)
+  tab.click("Undo")
+  expect towers(tab) == ["D4", "C4", "E4"]
+}
+
+test "a drag of the slider goes on with a run of cuts, but a pull of the grip starts a new one" {
+  (handle, undone) = each((Handle.slider, "D4"), (Handle.grip, "C♯4"))
+  tab = open_at(1366, 768, three_flutes)
+  select(tab, 3, 2)
+  tab.click("Longer")
+  expect towers(tab)[0] == "C♯4"
+  mouse_drag(tab, path(tab, handle, [13, 19].map(cut => Flute { ..d4_flute, cut })))
+  tab.pointer_up()
+  expect towers(tab)[0] == "G3"
+  tab.click("Undo")
+  expect towers(tab) == [undone, "C4", "E4"]
+}
+
+test "a second finger on the slider cuts nothing, even once the first has let its tower go" {
+  tab = open_tab("/")
+  raise(tab, 3, 3)
+  drag_g4_by_finger(tab, :body)
+  finger_drag(tab, [thumb(tab, 7), thumb(tab, 10)], finger: 2)
+  tab.finger_up()
+  finger_move(tab, thumb(tab, 14), finger: 2)
+  tab.finger_up(finger: 2)
+  expect tab.is_visible("G4 flute facing south-west, column 4, row 3")
 }

@@ -57,6 +57,10 @@ type Leaving = never_opened | escape | tab_and_back | click_outside | pick_by_po
 
 fn leave_list(tab: BrowserTab, leaving: Leaving) {
   if leaving == :never_opened { tab.focus(nights) } else { tab.click(nights) }
+  close_list(tab, leaving)
+}
+
+fn close_list(tab: BrowserTab, leaving: Leaving) {
   match leaving {
     :never_opened => {}
     :escape => tab.press("escape")
@@ -181,4 +185,27 @@ test "from any night, the highlight is on the last listed number that the digits
   }
 
   expect open_night(tab) == "Night {from}"
+}
+
+test "a leading zero counts for nothing, and a digit that's typed with Ctrl isn't part of a number" {
+  (keys, night) = each(("0 7", 7), ("0", 12), ("ctrl+3 7", 7))
+  tab = open_tab("/?night=12")
+  tab.click(nights)
+  for key in keys.split(' ') {
+    tab.press(key)
+    wait(200ms)
+  }
+
+  tab.press("enter")
+  expect open_night(tab) == "Night {night}"
+}
+
+test "closing the list ends a number, however it's closed" {
+  leaving = each(Leaving.escape, Leaving.tab_and_back, Leaving.click_outside, Leaving.pick_by_key)
+  tab = open_tab("/?night=12")
+  tab.press_in(nights, "1")
+  close_list(tab, leaving)
+  if each(true, false) { tab.click(nights) }
+  for key in ["2", "enter"] { tab.press(key) }
+  expect open_night(tab) == "Night 2"
 }

@@ -39,3 +39,13 @@ test "an uncharted night can be won, and brings another into the list" {
   tab.click(css("#nights"))
   expect tab.texts(css("[role=option] .title"))[8..] == ["The Biscay Reel", "The Viking Lullaby"]
 }
+
+test "the year's last night leads on to no other, and ends the list" {
+  set_time_limit(120s)
+  tab = open_tab("/?night=365&towers=bccoefcakfddchgccarhcabaa")
+  play_storm(tab)
+  expect tab.texts(css(".verdict .star-row")) == ["★★★"]
+  expect tab.texts(css(".tally li")) == ["14 of 14 played"] and not tab.is_visible("Next night")
+  listed = stars(tab)
+  expect listed.size == 365 and listed.last() == "★★★"
+}

@@ -248,3 +248,22 @@ test "a logbook that can't be read is owned up to, and its text is kept" {
   tab.reload()
   expect tab.count(css(".toast")) == 0 and towers(tab) == ["G4"]
 }
+
+test "a night's damaged towers fall back on the old record's, and it has the better stars" {
+  warning = css(".toast", showing: "Some of your saved towers or stars couldn't be read")
+  tab = open_blank_tab()
+  tab.store(:local, "logbook", old_record([(1, three_flutes_json)], "[[1,3],[2,1]]"))
+  for (key, text) in [("1/towers", "[nonsense"), ("1/stars", "1"), ("2/stars", "2")] {
+    tab.store(:local, "logbook/{key}", text)
+  }
+
+  tab.visit("/")
+  expect towers(tab) == ["D4", "C4", "E4"] and tab.count(warning) == 1
+  expect stars(tab)[..2] == ["★★★", "★★☆"]
+  select(tab, 3, 2)
+  tab.click("Longer")
+  tab.reload()
+  expect towers(tab) == ["C♯4", "C4", "E4"] and stars(tab)[..2] == ["★★★", "★★☆"]
+  expect tab.count(css(".toast")) == 0
+  expect tab.stored(:local, "logbook/1/towers.unread") == "[nonsense"
+}
