@@ -1,5 +1,8 @@
 // Keeps the logbook in the browser. Its storage has no lock, so each night's towers have a key of
 // their own, and so do its stars. Saves from two tabs can then clash only over the very same thing.
+//
+// Earlier versions kept the whole logbook in one record. That old record is still read, and stands
+// for whatever has no key of its own yet. Nothing is saved to it.
 import json
 import storage
 import widgets/toasts
@@ -8,36 +11,33 @@ import ../rules/headland { Tower }
 import ../rules/logbook { Logbook }
 import ../rules/night { Stars }
 
-const first_key = "logbook"
-const folder = "logbook/"
+const old_record_key = "logbook"
+const nights_folder = "logbook/"
 
-fn towers_key(number: NightNumber) -> Text { "{folder}{number}/towers" }
-fn stars_key(number: NightNumber) -> Text { "{folder}{number}/stars" }
+fn towers_key(number: NightNumber) -> Text { "{nights_folder}{number}/towers" }
+fn stars_key(number: NightNumber) -> Text { "{nights_folder}{number}/stars" }
 fn unread_key(key: Str) -> Text { "{key}.unread" }
 
+// The text under each of the nights' own keys.
 type Texts = Map<Text, Text>
 
-fn read_texts() -> Texts {
+fn read_night_keys() -> Texts {
   var texts = Texts()
-  for key in Storage.keys(:local).filter(key => key.starts_with(folder)) {
+  for key in Storage.keys(:local).filter(key => key.starts_with(nights_folder)) {
     if Storage.get(:local, key) is some(text) { texts[key] = text }
   }
 
   texts
 }
 
-fn set_first_aside() {
-  text = Storage.get(:local, first_key) else return
-  if Storage.set(:local, unread_key(first_key), text) { _ = Storage.set(:local, first_key, none) }
-}
-
 // `damaged` has the texts that couldn't be read, and haven't yet been set aside.
 data Contents { book: Logbook, damaged: Texts = Texts() }
 
-fn Contents.new(take first: Logbook, texts: Texts) -> Contents {
-  var contents = Contents { book: first }
+fn Contents.new(take old_record: Logbook, texts: Texts) -> Contents {
+  var contents = Contents { book: old_record }
   for number in 1..=calendar.last_night {
     if contents.decode<List<Tower>>(texts, towers_key(number)) is some(towers) {
+      // A night's own key always wins. `revise` can't refuse, since it's shown the book's own plan.
       _ = contents.book.revise(number, contents.book.plan(number), towers)
     }
 
@@ -58,18 +58,37 @@ fn Contents.decode<T: json.Json + Owned>(edit self, texts: Texts, key: Str) -> T
 }
 
 pub helper kept_logbook(on.outside_change) {
-  // Earlier versions kept everything here. It stands for whatever has no key of its own yet.
-  live first = storage.slot(first_key, Logbook(), on.outside_change: follow_texts())
-  live other_tabs = storage.watch(folder, on.outside_change: catch_up())
+  live old_record = storage.slot(old_record_key, Logbook(), on.outside_change: follow_texts())
+  live other_tabs = storage.watch(nights_folder, on.outside_change: catch_up())
 
   // What storage held when this tab last looked, and what it has had no room for.
-  var stored = read_texts()
+  var stored = read_night_keys()
   var unsaved = Texts()
-  var contents = Contents(@first.value, @stored)
+  var contents = Contents(@old_record.value, @stored)
 
   pub live value = @contents.book
-  pub live is_unreadable = @first.is_unreadable
-  pub live is_partly_unreadable = not @contents.damaged.is_empty()
+
+  task report_damaged_old_record {
+    run while @old_record.is_unreadable
+
+    toasts.show(
+      "Your saved towers and stars couldn't be read, so this is a new logbook. The old text stays "
+        + "in this browser's storage.",
+      kind: :warning,
+      duration: 0s,
+    )
+  }
+
+  task report_damaged_night_keys {
+    run while not @contents.damaged.is_empty()
+
+    toasts.show(
+      "Some of your saved towers or stars couldn't be read. The old text stays in this browser's "
+        + "storage.",
+      kind: :warning,
+      duration: 0s,
+    )
+  }
 
   pub fn revise(number: NightNumber, seen: [Tower], towers: List<Tower>) -> Bool {
     catch_up()
@@ -88,7 +107,7 @@ pub helper kept_logbook(on.outside_change) {
 
   // What another tab has saved takes the place of anything that's unsaved under the same key.
   fn catch_up() {
-    (before, newest) = (copy @stored, read_texts())
+    (before, newest) = (copy @stored, read_night_keys())
     if newest == before { return }
     @unsaved.retain((key, _) => newest.get(key) == before.get(key))
     @stored = newest
@@ -98,18 +117,34 @@ pub helper kept_logbook(on.outside_change) {
   fn follow_texts() {
     var texts = copy @stored
     for key, text in @unsaved { texts[key] = text }
-    @contents = Contents(@first.value, texts)
+    @contents = Contents(@old_record.value, texts)
     on.outside_change()
   }
 
   fn save() {
-    if @first.is_unreadable { set_first_aside() }
-    for key, text in replace(edit @contents.damaged, Texts()) { _ = write(unread_key(key), text) }
+    move_damaged_old_record()
+    copy_damaged_night_keys()
     for key, text in replace(edit @unsaved, Texts()) {
       if not write(key, text) { @unsaved[key] = text }
     }
 
     if @unsaved.is_empty() { warn.stop() } else { warn() }
+  }
+
+  // Its slot calls it unreadable for as long as it's there, and no save will replace it. So it has
+  // to go, once its text is safe.
+  fn move_damaged_old_record() {
+    if not @old_record.is_unreadable { return }
+    text = Storage.get(:local, old_record_key) else return
+    if Storage.set(:local, unread_key(old_record_key), text) {
+      _ = Storage.set(:local, old_record_key, none)
+    }
+  }
+
+  // These stay where they are, since removing one could erase what another tab has just saved
+  // there. One that has its copy no longer counts as damaged.
+  fn copy_damaged_night_keys() {
+    for key, text in replace(edit @contents.damaged, Texts()) { _ = write(unread_key(key), text) }
   }
 
   fn write(key: Str, text: Str) -> Bool {

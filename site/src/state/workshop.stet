@@ -67,28 +67,6 @@ pub live selected: Tower? = if @selected_plot is some(plot) {
 pub live beat = @night.beats[@time]
 pub live readings = reading.readings(@headland, @beat)
 
-task report_damage {
-  run while @saved.is_unreadable
-
-  toasts.show(
-    "Your saved towers and stars couldn't be read, so this is a new logbook. The old text stays "
-      + "in this browser's storage.",
-    kind: :warning,
-    duration: 0s,
-  )
-}
-
-task report_partial_damage {
-  run while @saved.is_partly_unreadable
-
-  toasts.show(
-    "Some of your saved towers or stars couldn't be read. The old text stays in this browser's "
-      + "storage.",
-    kind: :warning,
-    duration: 0s,
-  )
-}
-
 table explain(refusal: Refusal) -> Str {
   :not_turf      => "A tower has to stand on open turf."
   :occupied      => "Another tower stands there."
