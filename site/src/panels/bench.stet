@@ -7,6 +7,8 @@ import ../rules/pipe { Cut }
 import ../rules/pitch
 import ../rules/wind
 import ../state/dragging
+import ../state/pins
+import ../state/tonight
 import ../state/workshop
 import ./tool { Tool }
 
@@ -34,7 +36,7 @@ pub view Tuner() {
 
 pub view Bench() {
   <aside aria-label="Workbench" tabindex="-1">
-    <p class="advice">{workshop.night.advice}</p>
+    <p class="advice">{tonight.night.advice}</p>
     if workshop.selected is some(tower) { <TowerControls tower={tower}/> } else { <Steps/> }
     <Footer/>
   </aside>
@@ -51,7 +53,7 @@ action offer_keepers_plan() {
     accept: "Show me",
     decline: "Keep trying",
   ) {
-    workshop.replace_all(copy workshop.night.keepers_plan)
+    workshop.replace_all(copy tonight.night.keepers_plan)
   }
 }
 
@@ -104,7 +106,7 @@ view TowerControls(tower: Tower) {
       </hgroup>
       <button
         class="ghost small pin-toggle"
-        aria-pressed={workshop.pins.has(tower)}
+        aria-pressed={pins.towers.has(tower)}
         aria-keyshortcuts="N"
         on.click={workshop.toggle_pin()}
       >
@@ -201,7 +203,7 @@ view MouthDial(mouth: Point) {
 view Kinds(chosen: pipe.Kind) {
   <div class="kinds" role="group" aria-label="Kind of pipe">
     for kind in pipe.Kind.all {
-      is_stocked = workshop.night.kinds.has(kind)
+      is_stocked = tonight.night.kinds.has(kind)
       <button
         class="plain {kind.name}"
         aria-label={kind.title}
@@ -220,7 +222,7 @@ view Kinds(chosen: pipe.Kind) {
 
 view Gauge(tower: Tower) {
   kind = tower.pipe.kind
-  knots = wind.at_mouth(workshop.headland, tower, workshop.beat.gust)
+  knots = wind.at_mouth(workshop.headland, tower, tonight.beat.gust)
   voice = tower.pipe.voice(knots)
 
   <div>

@@ -9,6 +9,7 @@ import ../sound/speaker { Speaker }
 import ../state/commands
 import ../state/sharing
 import ../state/storm
+import ../state/tonight
 import ../state/workshop
 import ./advice { AskButton }
 import ./handbook { Handbook }
@@ -52,7 +53,7 @@ pub view Masthead() {
 
 // The list has every charted night, and always one that hasn't been tried yet.
 view NightPicker() {
-  live furthest = max(workshop.progress.furthest(), max(charted.nights.size, workshop.number))
+  live furthest = max(workshop.progress.furthest(), max(charted.nights.size, tonight.number))
   live last_listed = min(@furthest, calendar.last_night - 1) + 1
 
   // The list's button opens the list at any letter, to search it, and keeps that key from the page.
@@ -66,7 +67,7 @@ view NightPicker() {
   <div class="picker" on.mount={element.on_keydown(key => type_digit(key), capture: true)}>
     <menus.Select id="nights" class="nights" popup_label="Nights" on.keydown={leave_to_game(event)}>
       view label() {
-        <span><span class="muted">"Night {workshop.number} "</span> {workshop.night.title}</span>
+        <span><span class="muted">"Night {tonight.number} "</span> {tonight.night.title}</span>
       }
       <NightOptions last_listed={@last_listed}/>
     </menus.Select>
@@ -95,7 +96,7 @@ view NightOptions(last_listed: NightNumber) {
 view NightOption(number: NightNumber) {
   <menus.Option
     id="night-{number}"
-    selected={number == workshop.number}
+    selected={number == tonight.number}
     on.click={storm.go_to(number)}
   >
     <span class="muted">"{number}"</span>

@@ -4,6 +4,7 @@ import extra/data_table
 import ../rules/pitch
 import ../rules/reading { Reading }
 import ../rules/wind { Aim }
+import ../state/tonight
 import ../state/workshop
 
 pub data Line {
@@ -54,11 +55,11 @@ pub view Report() {
     data_table.column("result", "Result", sortable: false),
   ]
   live lines = data_table.table(workshop.readings.map(line_for), line => line.id, @columns)
-  live gust = workshop.beat.gust
+  live gust = tonight.beat.gust
 
   <section class="report">
     <h2>
-      "Where gust {workshop.time + 1} goes " <small>"{@gust.from.label}, {@gust.knots} kn"</small>
+      "Where gust {tonight.time + 1} goes " <small>"{@gust.from.label}, {@gust.knots} kn"</small>
     </h2>
     <data_table.Table
       table={@lines}

@@ -3,7 +3,7 @@ import icons { Icon }
 import ../rules/pitch
 import ../rules/score { Beat, Mark }
 import ../state/storm
-import ../state/workshop
+import ../state/tonight
 import ./staff { Clef, Staff }
 import ./verdict { Verdict }
 
@@ -13,9 +13,9 @@ const narrowest_bar = 46
 pub view Sheet() {
   // On a phone the sheet scrolls sideways, and keeps up with the storm.
   task follow_gust {
-    restart on workshop.time
+    restart on tonight.time
 
-    Window.scroll("bars", narrowest_bar * (workshop.time - 2), 0)
+    Window.scroll("bars", narrowest_bar * (tonight.time - 2), 0)
   }
 
   <section class="sheet light" aria-label="Forecast and score">
@@ -26,7 +26,7 @@ pub view Sheet() {
         <Clef/>
         <span>"Tune"</span>
       </div>
-      for time, beat in workshop.night.beats key time { <Bar time={time} beat={beat}/> }
+      for time, beat in tonight.night.beats key time { <Bar time={time} beat={beat}/> }
     </div>
   </section>
 }
@@ -63,7 +63,7 @@ view Bar(time: Size, beat: Beat) {
     class="plain bar"
     class.chiming={storm.chiming == time}
     aria-label="Gust {time + 1}: {describe(beat, @marks)}"
-    aria-pressed={time == workshop.time}
+    aria-pressed={time == tonight.time}
     on.click={storm.try_gust(time)}
   >
     <span class="wind" style.--knots="{gust.knots}">

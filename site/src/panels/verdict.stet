@@ -3,7 +3,7 @@ import icons { Icon }
 import ../rules/calendar { NightNumber }
 import ../rules/night { Stars }
 import ../state/storm { Performance }
-import ../state/workshop
+import ../state/tonight
 
 fn remark(stars: Stars, par: Int) -> Text {
   match stars {
@@ -17,7 +17,7 @@ fn remark(stars: Stars, par: Int) -> Text {
 pub view Verdict() {
   <div class="verdict" role="status">
     if storm.is_blowing {
-      <p class="remark">"The storm is playing {workshop.night.title}…"</p>
+      <p class="remark">"The storm is playing {tonight.night.title}…"</p>
     } else if storm.is_outdated {
       <p class="remark">"The towers have changed since these marks were made."</p>
     } else if storm.latest is some(performance) {
@@ -28,7 +28,7 @@ pub view Verdict() {
       }
     } else {
       <p class="remark">
-        "For three stars, play all {workshop.night.note_count()} notes with no howls, on {workshop.night.par()} towers."
+        "For three stars, play all {tonight.night.note_count()} notes with no howls, on {tonight.night.par()} towers."
       </p>
     }
   </div>
@@ -38,15 +38,15 @@ view Tally(performance: Performance) {
   (missing, howls) = (performance.score.count(:missing), performance.score.count(:howl))
 
   <StarRow stars={performance.stars}/>
-  <p class="remark">{remark(performance.stars, workshop.night.par())}</p>
+  <p class="remark">{remark(performance.stars, tonight.night.par())}</p>
   <ul class="tally">
     <li class="played">
-      "{performance.score.count(:played)} of {workshop.night.note_count()} played"
+      "{performance.score.count(:played)} of {tonight.night.note_count()} played"
     </li>
     if missing > 0 { <li class="missing">"{missing} missing"</li> }
     if howls > 0 { <li class="howl">{howls.with_noun("howl", "howls")}</li> }
   </ul>
-  if performance.stars > 0 and NightNumber.of(workshop.number + 1) is some(next) {
+  if performance.stars > 0 and NightNumber.of(tonight.number + 1) is some(next) {
     <button class="primary next" on.click={storm.go_to(next)}>
       "Next night" <Icon name={icons.arrow_right}/>
     </button>

@@ -7,6 +7,8 @@ import ../state/asking
 import ../state/dragging
 import ../state/pressing
 import ../state/storm
+import ../state/pins
+import ../state/tonight
 import ../state/workshop
 import ./projection { flat, height, width }
 import ./scenery { Scenery }
@@ -17,7 +19,7 @@ fn placed(plot: Plot) -> Text { "translate({projection.center(plot).text()})" }
 
 // `children` goes at the foot of the picture.
 pub view Stage(children: view()) {
-  live ground = workshop.night.land
+  live ground = tonight.night.land
 
   <div id="stage" class="stage" class.stormy={storm.is_blowing}>
     // If the <svg> heard presses as well as moves, it would take the plots' clicks.
@@ -56,12 +58,12 @@ pub view Stage(children: view()) {
 }
 
 view Turf(plot: Plot) {
-  live gust = workshop.beat.gust
+  live gust = tonight.beat.gust
   live knots = wind.after_shelter(workshop.headland, plot, @gust)
   live tower = workshop.headland.tower_at(plot)
   live is_sheltered = @knots < @gust.knots
   live label = if @tower is some(tower) {
-    pinned = if workshop.pins.has(tower) { ", pinned" } else { "" }
+    pinned = if pins.towers.has(tower) { ", pinned" } else { "" }
     "{tower.pipe.title()} facing {tower.mouth.title}{pinned}, {plot.name()}"
   } else {
     "Turf, {plot.name()}, {@knots.with_noun("knot", "knots")}"
@@ -108,8 +110,8 @@ view Standing(reading: Reading) {
 
   <g class="tower" transform="translate({dragging.foot_of(tower.plot).text()})">
     <Part plot={tower.plot} handle={:body}>
-      <TowerPicture reading={reading} time={workshop.time}/>
-      if workshop.pins.has(tower) { <Pin/> }
+      <TowerPicture reading={reading} time={tonight.time}/>
+      if pins.towers.has(tower) { <Pin/> }
     </Part>
     if workshop.selected == tower {
       <Part plot={tower.plot} handle={:grip}>

@@ -3,7 +3,7 @@ import random
 import ../rules/compass { Point }
 import ../rules/pitch
 import ../rules/score { Beat }
-import ../state/workshop
+import ../state/tonight
 import ./projection { flat, height, width }
 
 // Streaks are drawn as for a north wind, and then turned. A gust shows one for each knot.
@@ -27,8 +27,8 @@ fn bearing(beats: [Beat], time: Size) -> Int {
 }
 
 pub view Weather() {
-  gust = workshop.beat.gust
-  degrees = bearing(workshop.night.beats, workshop.time)
+  gust = tonight.beat.gust
+  degrees = bearing(tonight.night.beats, tonight.time)
 
   <svg
     class="weather"
@@ -48,7 +48,7 @@ pub view Weather() {
     <Compass degrees={degrees}/>
     <p>
       <b>"{gust.knots} knots from the {gust.from.title}"</b>
-      <span>"Gust {workshop.time + 1} wants {pitch.chord_name(workshop.beat.wanted)}"</span>
+      <span>"Gust {tonight.time + 1} wants {pitch.chord_name(tonight.beat.wanted)}"</span>
     </p>
   </div>
 }

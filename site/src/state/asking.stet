@@ -5,6 +5,8 @@ import ../rules/keeper { Advice, Reply }
 import ../rules/land { Plot }
 import ./dragging
 import ./storm
+import ./pins
+import ./tonight
 import ./workshop
 
 // If the reply is advice, the first ask gets only a nudge.
@@ -20,9 +22,9 @@ var latest: Answer? = none
 
 // An answer is good only for the night, the towers and the pins that it was given for.
 pub live answer: Answer? = if @latest is some(given)
-    and given.number == workshop.number
+    and given.number == tonight.number
     and given.towers == workshop.built.towers
-    and given.pins == workshop.pins {
+    and given.pins == pins.towers {
   given
 } else {
   none
@@ -66,18 +68,18 @@ pub fn ask() {
 }
 
 fn nudge() {
-  reply = keeper.reply(workshop.night, workshop.built, workshop.pins)
+  reply = keeper.reply(tonight.night, workshop.built, pins.towers)
   @latest = Answer {
-    number: workshop.number,
+    number: tonight.number,
     towers: workshop.built.towers,
-    pins: workshop.pins,
+    pins: pins.towers,
     reply,
   }
 
   match reply {
     :advice(advice) => {
       if not advice.step.adds_a_tower() { workshop.select(advice.step.plot()) }
-      if advice.gust is some(time) { workshop.pick_gust(time) }
+      if advice.gust is some(time) { tonight.pick_gust(time) }
     }
     :unpin(tower) => workshop.select(tower.plot)
     :let_the_storm_in => {}

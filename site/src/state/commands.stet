@@ -4,6 +4,7 @@ import ../rules/compass { Point }
 import ./asking
 import ./dragging
 import ./storm
+import ./tonight
 import ./workshop
 
 pub type Action =
@@ -48,7 +49,7 @@ pub fn press(key: KeyEvent) -> ignorable Bool {
   match chosen {
     :play => if not key.repeat { storm.toggle() }
     :ask => if not key.repeat { asking.ask() }
-    :gust(steps) => storm.try_gust((workshop.time + steps).floor_mod(workshop.night.beats.size))
+    :gust(steps) => storm.try_gust((tonight.time + steps).floor_mod(tonight.night.beats.size))
     :lengthen(marks) => workshop.lengthen(marks)
     :turn(steps) => workshop.turn(steps)
     :move(toward) => workshop.move_toward(toward)

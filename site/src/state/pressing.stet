@@ -4,6 +4,7 @@ import browser
 import ../rules/land { Plot }
 import ../scene/projection
 import ./dragging { Handle }
+import ./tonight
 import ./workshop
 
 // The latest press. A finger that isn't on a tower is on a plot, if that's turf.
@@ -33,7 +34,7 @@ pub fn press(event: PointerEvent) {
   }
 
   if is_finger and projection.plot_under(dragging.spot_of(event)) is some(plot) {
-    if workshop.night.land.turf.has(plot) { @latest = :finger(plot) }
+    if tonight.night.land.turf.has(plot) { @latest = :finger(plot) }
   }
 }
 

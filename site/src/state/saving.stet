@@ -37,7 +37,7 @@ fn Contents.new(take old_record: Logbook, texts: Texts) -> Contents {
   var contents = Contents { book: old_record }
   for number in 1..=calendar.last_night {
     if contents.decode<List<Tower>>(texts, towers_key(number)) is some(towers) {
-      // A night's own key always wins. `revise` can't refuse, since it's shown the book's own plan.
+      // A night's own towers always win. `revise` can't refuse, as it's shown the book's own plan.
       _ = contents.book.revise(number, contents.book.plan(number), towers)
     }
 

@@ -7,13 +7,14 @@ import ../rules/calendar { NightNumber }
 import ../rules/headland { Tower }
 import ../rules/plan_code
 import ./storm
+import ./tonight
 import ./workshop
 
 pub action copy_link() {
   skip if running
 
   code = plan_code.write(workshop.headland.towers)
-  link = "{window.location.origin}{window.location.pathname}?night={workshop.number}&towers={code}"
+  link = "{window.location.origin}{window.location.pathname}?night={tonight.number}&towers={code}"
   if await Clipboard.write(link) {
     toasts.show("Copied a link to these towers.", kind: :success)
   } else {

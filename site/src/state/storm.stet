@@ -5,6 +5,7 @@ import ../rules/night { Stars }
 import ../rules/score { Mark, Score }
 import ../sound/cue
 import ../sound/speaker { Speaker }
+import ./tonight
 import ./workshop
 
 const trial_length = 600ms
@@ -47,25 +48,25 @@ pub action blow() {
 
   chime_tune.stop()
   workshop.finish_cutting()
-  Speaker.play(cue.for_storm(workshop.headland, workshop.night))
-  (tonight, built) = (copy workshop.night, copy workshop.headland)
+  Speaker.play(cue.for_storm(workshop.headland, tonight.night))
+  (night, built) = (copy tonight.night, copy workshop.headland)
   var performance = Performance {
     headland: built,
-    score: Score(built, tonight.beats),
-    stars: tonight.stars(built),
+    score: Score(built, night.beats),
+    stars: night.stars(built),
   }
 
   // Each gust is timed from the start, so that late timers don't add up.
   var gust_end = Clock.monotonic()
-  for time, beat in tonight.beats {
-    workshop.pick_gust(time)
+  for time, beat in night.beats {
+    tonight.pick_gust(time)
     performance.heard = time + 1
     @latest = performance
-    gust_end += tonight.eighth * beat.eighths
+    gust_end += night.eighth * beat.eighths
     await sleep(gust_end - Clock.monotonic())
   }
 
-  workshop.pick_gust(performance.score.first_fault() else workshop.time)
+  tonight.pick_gust(performance.score.first_fault() else tonight.time)
   @latest = Performance { ..performance, is_over: true }
   workshop.award(performance.stars)
 }
@@ -74,7 +75,7 @@ pub action chime_tune() {
   restart if running
 
   blow.stop()
-  cues = cue.for_tune(workshop.night)
+  cues = cue.for_tune(tonight.night)
   Speaker.play(cues)
   var chime_end = Clock.monotonic()
   for time, chime in cues {
@@ -102,13 +103,13 @@ pub fn go_to(number: NightNumber) {
 
 pub fn try_gust(time: Int) {
   calm()
-  workshop.pick_gust(time)
-  Speaker.play([cue.for_gust(workshop.headland, workshop.beat, trial_length)])
+  tonight.pick_gust(time)
+  Speaker.play([cue.for_gust(workshop.headland, tonight.beat, trial_length)])
 }
 
 // A change to the towers stops any storm. Work on a tower is heard at once, in the chosen gust.
 task sound_each_change {
   restart on workshop.change_count
 
-  if workshop.selected is none { calm() } else { try_gust(workshop.time) }
+  if workshop.selected is none { calm() } else { try_gust(tonight.time) }
 }

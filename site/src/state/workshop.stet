@@ -1,6 +1,4 @@
-// The night that's being worked on, its towers and their pins, and the tower and the gust that are
-// picked out.
-import storage
+// Tonight's towers, and the one that's selected.
 import extra/undo
 import widgets/toasts
 import ../rules/calendar { NightNumber }
@@ -11,17 +9,14 @@ import ../rules/night { Stars }
 import ../rules/pipe { Cut, Kind, Pipe }
 import ../rules/reading
 import ../rules/step { Step }
+import ./pins
 import ./saving
+import ./tonight
 
 const new_pipe_note = 67
 
-// The logbook says when nothing can be saved, and once is enough.
-live saved_number = storage.slot<NightNumber>("night", 1, shows_notice: false)
 live saved = saving.kept_logbook(on.outside_change: follow_other_tab())
 
-// Each tab can be on its own night, so the saved number is only where a visit begins.
-pub var number: NightNumber = @saved_number.value
-pub var time: Size = 0
 pub var change_count = 0
 var selected_plot: Plot? = none
 
@@ -39,21 +34,21 @@ var being_cut: Plot? = none
 // saved nor a step until it's kept, and any other work on the towers keeps it first.
 pub var trial: Cut? = none
 
-// The towers that the keeper has to leave alone. All of them stand.
-pub var pins: List<Tower> = []
-
 pub live progress = @saved.value
-pub live night = calendar.night_for(@number)
-pub live built = @night.build(@progress.plan(@number))
+pub live built = tonight.night.build(@progress.plan(tonight.number))
 
 pub live headland = if @trial is some(cut) {
-  @night.build(@built.towers.map(it => if it.plot == @selected_plot { recut(it, cut) } else { it }))
+  tonight.night.build(@built.towers.map(it => if it.plot == @selected_plot {
+    recut(it, cut)
+  } else {
+    it
+  }))
 } else {
   @built
 }
 
 // If another tab has changed tonight's towers since, going back would erase its work.
-pub live history = match @trails.get(@number) {
+pub live history = match @trails.get(tonight.number) {
   some(trail) if trail.towers == @built.towers => trail.history
   else => History.new()
 }
@@ -64,8 +59,7 @@ pub live selected: Tower? = if @selected_plot is some(plot) {
   none
 }
 
-pub live beat = @night.beats[@time]
-pub live readings = reading.readings(@headland, @beat)
+pub live readings = reading.readings(@headland, tonight.beat)
 
 table explain(refusal: Refusal) -> Str {
   :not_turf      => "A tower has to stand on open turf."
@@ -76,17 +70,13 @@ table explain(refusal: Refusal) -> Str {
 
 pub fn open(number: NightNumber) {
   select(none)
-  if number != @number { @pins.clear() }
-  (@number, @time) = (number, 0)
-  @saved_number.set(number)
+  if number != tonight.number { pins.clear() }
+  tonight.open(number)
 }
-
-// This is done at each change, and not by a task, since one key can keep a cut and also undo it.
-fn drop_loose_pins() { @pins = @pins.filter(tower => @built.towers.has(tower)) }
 
 fn follow_other_tab() {
   @being_cut = none
-  drop_loose_pins()
+  pins.drop_loose(@built.towers)
 }
 
 // The next cut will be a step of its own.
@@ -95,21 +85,21 @@ pub fn finish_cutting() {
   @being_cut = none
 }
 
-pub fn award(stars: Stars) { @saved.award(@number, stars) }
+pub fn award(stars: Stars) { @saved.award(tonight.number, stars) }
 
 fn save(towers: List<Tower>, history: History) -> ignorable Bool {
   // A Headland takes any kind of pipe, but one that tonight lacks would vanish once it was saved.
-  if @night.build(towers).towers != towers { panic("these towers can't all stand tonight") }
+  if tonight.night.build(towers).towers != towers { panic("these towers can't all stand tonight") }
 
-  (tonight, seen) = (@number, @progress.plan(@number))
-  if not @saved.revise(tonight, seen, towers) {
+  seen = @progress.plan(tonight.number)
+  if not @saved.revise(tonight.number, seen, towers) {
     toasts.show("Another tab had changed these towers, so they're as it left them.", kind: :warning)
     return false
   }
 
-  @trails[tonight] = Trail { history, towers }
+  @trails[tonight.number] = Trail { history, towers }
   @change_count += 1
-  drop_loose_pins()
+  pins.drop_loose(@built.towers)
   finish_cutting()
   true
 }
@@ -131,11 +121,6 @@ pub fn select(plot: Plot?) {
   @selected_plot = plot
 }
 
-pub fn pick_gust(time: Int) {
-  if not (0 <= time < @night.beats.size) { panic("tonight has no such gust") }
-  @time = time
-}
-
 // Makes a change that can be undone. If it's refused, this says why and returns false.
 fn change(make_change: fn(edit Headland) fails Refusal, cuts: Plot? = none) -> ignorable Bool {
   keep_trial()
@@ -155,8 +140,8 @@ fn change(make_change: fn(edit Headland) fails Refusal, cuts: Plot? = none) -> i
 
 // A new tower faces the wind that's blowing, and is of the same kind as the one that's selected.
 fn raise(plot: Plot) {
-  kind = @selected?.pipe.kind else @night.kinds[0]
-  tower = Tower { plot, pipe: Pipe.tuned(kind, new_pipe_note), mouth: @beat.gust.from }
+  kind = @selected?.pipe.kind else tonight.night.kinds[0]
+  tower = Tower { plot, pipe: Pipe.tuned(kind, new_pipe_note), mouth: tonight.beat.gust.from }
   if change(it => it.raise(tower)) { @selected_plot = plot }
 }
 
@@ -230,8 +215,7 @@ pub fn pull_down() {
 
 pub fn toggle_pin() {
   keep_trial()
-  tower = copy @selected else return
-  if @pins.has(tower) { @pins.retain(other => other != tower) } else { @pins.push(tower) }
+  if @selected is some(tower) { pins.toggle(tower) }
 }
 
 pub fn take_step(step: Step) {
@@ -239,7 +223,7 @@ pub fn take_step(step: Step) {
 }
 
 pub fn replace_all(plan: [Tower]) -> ignorable Bool {
-  planned = @night.build(plan)
+  planned = tonight.night.build(plan)
   select(none)
   change(it => it = copy planned)
 }
