@@ -34,12 +34,16 @@ fn nudge(advice: Advice) -> Text {
   }
 }
 
+fn new_pipe(step: Step) -> Pipe {
+  step.new_tower()?.pipe else panic("this step leaves no tower")
+}
+
 fn instruction(step: Step) -> Text {
   match step {
     :pull_down(tower) => "Pull down {the(tower)}."
     :turn(tower, mouth) => "Turn {the(tower)} to face {mouth.title}."
-    :cut(tower, cut) => "Cut {the(tower)} to {pitch.name(Pipe { ..tower.pipe, cut }.base_note())}."
-    :swap(tower, kind) => "Swap {the(tower)} for {one(Pipe.tuned(kind, tower.pipe.base_note()))}."
+    :cut(tower, _) => "Cut {the(tower)} to {pitch.name(new_pipe(step).base_note())}."
+    :swap(tower, _) => "Swap {the(tower)} for {one(new_pipe(step))}."
     :move(tower, plot) => "Move {the(tower)} to {plot.name()}."
     :raise(tower) => "Raise {in_full(tower)}."
     :lend(tower, replaced) => {

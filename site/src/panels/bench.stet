@@ -6,6 +6,7 @@ import ../rules/headland { Tower }
 import ../rules/pipe { Cut }
 import ../rules/pitch
 import ../rules/wind
+import ../state/building
 import ../state/dragging
 import ../state/pins
 import ../state/tonight
@@ -58,17 +59,21 @@ action offer_keepers_plan() {
 }
 
 view Footer() {
-  standing = workshop.headland.towers.size
+  standing = workshop.shown.towers.size
 
   <footer>
-    <span>"{standing} of {workshop.headland.allowance} pipes in use"</span>
-    <Tool label="Undo" disabled={not workshop.history.can_undo()} on.click={workshop.step_back()}>
+    <span>"{standing} of {workshop.shown.allowance} pipes in use"</span>
+    <Tool
+      label="Undo"
+      disabled={not building.history.can_undo()}
+      on.click={workshop.perform(:undo)}
+    >
       <Icon name={icons.undo_2}/>
     </Tool>
     <Tool
       label="Redo"
-      disabled={not workshop.history.can_redo()}
-      on.click={workshop.step_forward()}
+      disabled={not building.history.can_redo()}
+      on.click={workshop.perform(:redo)}
     >
       <Icon name={icons.redo_2}/>
     </Tool>
@@ -108,7 +113,7 @@ view TowerControls(tower: Tower) {
         class="ghost small pin-toggle"
         aria-pressed={pins.towers.has(tower)}
         aria-keyshortcuts="N"
-        on.click={workshop.toggle_pin()}
+        on.click={workshop.perform(:toggle_pin)}
       >
         <Icon name={icons.pin}/>
         "Pin"
@@ -222,7 +227,7 @@ view Kinds(chosen: pipe.Kind) {
 
 view Gauge(tower: Tower) {
   kind = tower.pipe.kind
-  knots = wind.at_mouth(workshop.headland, tower, tonight.beat.gust)
+  knots = wind.at_mouth(workshop.shown, tower, tonight.beat.gust)
   voice = tower.pipe.voice(knots)
 
   <div>

@@ -6,11 +6,11 @@ import widgets/menus
 import ../rules/calendar { NightNumber }
 import ../rules/charted
 import ../sound/speaker { Speaker }
+import ../state/building
 import ../state/commands
 import ../state/sharing
 import ../state/storm
 import ../state/tonight
-import ../state/workshop
 import ./advice { AskButton }
 import ./handbook { Handbook }
 import ./tool { Tool }
@@ -53,7 +53,7 @@ pub view Masthead() {
 
 // The list has every charted night, and always one that hasn't been tried yet.
 view NightPicker() {
-  live furthest = max(workshop.progress.furthest(), max(charted.nights.size, tonight.number))
+  live furthest = max(building.furthest_night, max(charted.nights.size, tonight.number))
   live last_listed = min(@furthest, calendar.last_night - 1) + 1
 
   // The list's button opens the list at any letter, to search it, and keeps that key from the page.
@@ -101,7 +101,7 @@ view NightOption(number: NightNumber) {
   >
     <span class="muted">"{number}"</span>
     <span class="title">{calendar.title_of(number)}</span>
-    <StarRow stars={workshop.progress.best(number)}/>
+    <StarRow stars={building.best_stars(number)}/>
   </menus.Option>
 }
 

@@ -5,9 +5,9 @@ import ../rules/reading { Reading }
 import ../rules/wind
 import ../state/asking
 import ../state/dragging
+import ../state/pins
 import ../state/pressing
 import ../state/storm
-import ../state/pins
 import ../state/tonight
 import ../state/workshop
 import ./projection { flat, height, width }
@@ -59,8 +59,8 @@ pub view Stage(children: view()) {
 
 view Turf(plot: Plot) {
   live gust = tonight.beat.gust
-  live knots = wind.after_shelter(workshop.headland, plot, @gust)
-  live tower = workshop.headland.tower_at(plot)
+  live knots = wind.after_shelter(workshop.shown, plot, @gust)
+  live tower = workshop.shown.tower_at(plot)
   live is_sheltered = @knots < @gust.knots
   live label = if @tower is some(tower) {
     pinned = if pins.towers.has(tower) { ", pinned" } else { "" }

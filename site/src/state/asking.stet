@@ -3,9 +3,10 @@ import ../rules/calendar { NightNumber }
 import ../rules/headland { Tower }
 import ../rules/keeper { Advice, Reply }
 import ../rules/land { Plot }
+import ./building
 import ./dragging
-import ./storm
 import ./pins
+import ./storm
 import ./tonight
 import ./workshop
 
@@ -23,7 +24,7 @@ var latest: Answer? = none
 // An answer is good only for the night, the towers and the pins that it was given for.
 pub live answer: Answer? = if @latest is some(given)
     and given.number == tonight.number
-    and given.towers == workshop.built.towers
+    and given.towers == building.saved.towers
     and given.pins == pins.towers {
   given
 } else {
@@ -68,20 +69,20 @@ pub fn ask() {
 }
 
 fn nudge() {
-  reply = keeper.reply(tonight.night, workshop.built, pins.towers)
+  reply = keeper.reply(tonight.night, building.saved, pins.towers)
   @latest = Answer {
     number: tonight.number,
-    towers: workshop.built.towers,
+    towers: building.saved.towers,
     pins: pins.towers,
     reply,
   }
 
   match reply {
     :advice(advice) => {
-      if not advice.step.adds_a_tower() { workshop.select(advice.step.plot()) }
+      if not advice.step.adds_a_tower() { workshop.perform(:select(advice.step.plot())) }
       if advice.gust is some(time) { tonight.pick_gust(time) }
     }
-    :unpin(tower) => workshop.select(tower.plot)
+    :unpin(tower) => workshop.perform(:select(tower.plot))
     :let_the_storm_in => {}
   }
 }
@@ -90,7 +91,7 @@ pub fn do_it() {
   // Keeping a cut that's still being dragged changes the towers, and so takes the advice away.
   dragging.stop()
   step = copy @told?.step else return
-  workshop.take_step(step)
+  workshop.perform(:take_step(step))
 }
 
 pub fn dismiss() { @latest = none }

@@ -53,14 +53,14 @@ pub fn press(key: KeyEvent) -> ignorable Bool {
     :lengthen(marks) => workshop.lengthen(marks)
     :turn(steps) => workshop.turn(steps)
     :move(toward) => workshop.move_toward(toward)
-    :pin => if not key.repeat { workshop.toggle_pin() }
+    :pin => if not key.repeat { workshop.perform(:toggle_pin) }
     :pull_down => workshop.pull_down()
     :let_go => {
-      workshop.select(none)
+      workshop.perform(:select(none))
       asking.dismiss()
     }
-    :undo => workshop.step_back()
-    :redo => workshop.step_forward()
+    :undo => workshop.perform(:undo)
+    :redo => workshop.perform(:redo)
   }
 
   true

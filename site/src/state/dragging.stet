@@ -74,7 +74,7 @@ pub fn spot_of(event: PointerEvent) -> Spot {
 
 pub fn grab(tower: Tower, handle: Handle, event: PointerEvent) {
   if event.button != 0 or is_stray(event.id) { return }
-  if handle != :slider { workshop.select(tower.plot) }
+  if handle != :slider { workshop.perform(:select(tower.plot)) }
   if handle != :body { workshop.begin_trial() }
   @current = Drag { tower, handle, pointer_id: event.id, start: spot_of(event) }
 }

@@ -27,7 +27,7 @@ pub fn press(event: PointerEvent) {
 
   @latest = if is_finger { :finger(none) } else { :mouse }
   id = pressed?.closest(".part")?.id
-  for tower in copy workshop.headland.towers {
+  for tower in copy workshop.shown.towers {
     for handle in [Handle.body, Handle.grip] {
       if id == part_id(tower.plot, handle) { return dragging.grab(tower, handle, event) }
     }

@@ -13,7 +13,7 @@ import ./workshop
 pub action copy_link() {
   skip if running
 
-  code = plan_code.write(workshop.headland.towers)
+  code = plan_code.write(workshop.shown.towers)
   link = "{window.location.origin}{window.location.pathname}?night={tonight.number}&towers={code}"
   if await Clipboard.write(link) {
     toasts.show("Copied a link to these towers.", kind: :success)
@@ -30,7 +30,7 @@ fn read_link() -> (NightNumber, List<Tower>)? {
 
 // Towers that someone has built are replaced only if they agree.
 fn offer(plan: List<Tower>) {
-  standing = copy workshop.headland.towers
+  standing = copy workshop.shown.towers
   if plan.is_empty() or plan == standing { return }
   if not standing.is_empty() {
     question = "Replace your towers with those in the link?"

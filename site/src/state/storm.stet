@@ -5,10 +5,12 @@ import ../rules/night { Stars }
 import ../rules/score { Mark, Score }
 import ../sound/cue
 import ../sound/speaker { Speaker }
+import ./building
 import ./tonight
 import ./workshop
 
-const trial_length = 600ms
+// How long a gust is heard for when it's picked, or when a tower is worked on.
+const gust_sample_length = 600ms
 
 // `heard` counts the gusts that have blown so far.
 pub data Performance {
@@ -28,7 +30,7 @@ pub live is_blowing = blow.running
 pub live chiming: Int? = if chime_tune.running { @chime_time } else { none }
 
 // A score stays on the sheet while the builder mends the faults that it shows.
-pub live is_outdated = @latest is some(performance) and performance.headland != workshop.headland
+pub live is_outdated = @latest is some(performance) and performance.headland != workshop.shown
 
 pub live is_flawless = @latest is some(performance)
   and performance.is_over
@@ -47,9 +49,9 @@ pub action blow() {
   restart if running
 
   chime_tune.stop()
-  workshop.finish_cutting()
-  Speaker.play(cue.for_storm(workshop.headland, tonight.night))
-  (night, built) = (copy tonight.night, copy workshop.headland)
+  workshop.perform(:finish_cutting)
+  Speaker.play(cue.for_storm(workshop.shown, tonight.night))
+  (night, built) = (copy tonight.night, copy workshop.shown)
   var performance = Performance {
     headland: built,
     score: Score(built, night.beats),
@@ -68,7 +70,7 @@ pub action blow() {
 
   tonight.pick_gust(performance.score.first_fault() else tonight.time)
   @latest = Performance { ..performance, is_over: true }
-  workshop.award(performance.stars)
+  building.award(performance.stars)
 }
 
 pub action chime_tune() {
@@ -104,12 +106,12 @@ pub fn go_to(number: NightNumber) {
 pub fn try_gust(time: Int) {
   calm()
   tonight.pick_gust(time)
-  Speaker.play([cue.for_gust(workshop.headland, tonight.beat, trial_length)])
+  Speaker.play([cue.for_gust(workshop.shown, tonight.beat, gust_sample_length)])
 }
 
 // A change to the towers stops any storm. Work on a tower is heard at once, in the chosen gust.
 task sound_each_change {
-  restart on workshop.change_count
+  restart on building.changes_to_sound, workshop.trials_to_sound
 
   if workshop.selected is none { calm() } else { try_gust(tonight.time) }
 }
