@@ -95,7 +95,7 @@ view Replies() {
   // Either reply goes with the advice, so the focus goes back to where he's asked. That may scroll
   // the page, so no drag can go on.
   fn leave() {
-    dragging.stop()
+    dragging.end(:stopped)
     Window.focus("ask")
   }
 

@@ -3,7 +3,7 @@ import icons { Icon }
 import widgets/dialog
 import ../rules/compass { Point }
 import ../rules/headland { Tower }
-import ../rules/pipe { Cut }
+import ../rules/pipe
 import ../rules/pitch
 import ../rules/wind
 import ../state/building
@@ -133,21 +133,7 @@ view TowerControls(tower: Tower) {
 }
 
 view Length(tower: Tower) {
-  // The browser goes on sliding while a pointer is down, even if the drag has been stopped.
-  var is_pressed = false
-
-  fn press(event: PointerEvent) {
-    @is_pressed = event.button == 0
-    dragging.grab(tower, :slider, event)
-  }
-
-  fn slide(cut: Cut) {
-    if dragging.is_sliding {
-      workshop.try_cut(cut)
-    } else if not @is_pressed {
-      workshop.cut_to(cut)
-    }
-  }
+  live slider = dragging.slider()
 
   fitted = tower.pipe
   meters = "{fitted.decimeters() / 10}.{fitted.decimeters() % 10} m"
@@ -170,11 +156,11 @@ view Length(tower: Tower) {
       min="0"
       max={pipe.longest_cut}
       value={fitted.cut}
-      on.pointerdown={press(event)}
-      on.input={slide(value)}
-      on.change={if dragging.is_sliding { dragging.stop() }}
-      on.pointerup={@is_pressed = false}
-      on.pointerleave={@is_pressed = false}
+      on.pointerdown={@slider.grab(tower, event)}
+      on.input={if not @slider.follow(value) { workshop.cut_to(value) }}
+      on.change={@slider.settle()}
+      on.pointerup={@slider.lose_pointer()}
+      on.pointerleave={@slider.lose_pointer()}
       on.keydown={if event.key.starts_with("Arrow") { event.stop_propagation() }}
     />
     <button

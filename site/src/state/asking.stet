@@ -57,7 +57,7 @@ pub live destination: Plot? = if @told?.step is some(:move(_, plot)) { plot } el
 
 pub fn ask() {
   storm.calm()
-  dragging.stop()
+  dragging.end(:stopped)
   if @answer is some(given) { @latest = Answer { ..given, asks: given.asks + 1 } } else { nudge() }
 
   // "Do it" is then one Tab away, and a stray Enter can't press it.
@@ -89,7 +89,7 @@ fn nudge() {
 
 pub fn do_it() {
   // Keeping a cut that's still being dragged changes the towers, and so takes the advice away.
-  dragging.stop()
+  dragging.end(:stopped)
   step = copy @told?.step else return
   workshop.perform(:take_step(step))
 }

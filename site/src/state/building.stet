@@ -1,5 +1,5 @@
 // This tab's logbook: tonight's towers as they're saved, the Undo steps that led to them, and the
-// stars. It knows nothing of drags, so the rest of the page changes towers through the workshop.
+// stars. It knows nothing of drags, so views change the towers through `workshop.perform`.
 import extra/undo
 import widgets/toasts
 import ../rules/calendar { NightNumber }

@@ -45,7 +45,7 @@ var listener = shortcuts.Listener()
 // Returns false if the key isn't one of the game's.
 pub fn press(key: KeyEvent) -> ignorable Bool {
   chosen = @listener.press(key, all) else return false
-  if chosen == :let_go { dragging.abandon() } else { dragging.stop() }
+  dragging.end(if chosen == :let_go { :abandoned } else { :stopped })
   match chosen {
     :play => if not key.repeat { storm.toggle() }
     :ask => if not key.repeat { asking.ask() }

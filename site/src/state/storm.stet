@@ -6,6 +6,7 @@ import ../rules/score { Mark, Score }
 import ../sound/cue
 import ../sound/speaker { Speaker }
 import ./building
+import ./dragging
 import ./tonight
 import ./workshop
 
@@ -111,7 +112,7 @@ pub fn try_gust(time: Int) {
 
 // A change to the towers stops any storm. Work on a tower is heard at once, in the chosen gust.
 task sound_each_change {
-  restart on building.changes_to_sound, workshop.trials_to_sound
+  restart on building.changes_to_sound, dragging.changes_to_sound
 
   if workshop.selected is none { calm() } else { try_gust(tonight.time) }
 }

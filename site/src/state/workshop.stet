@@ -7,22 +7,20 @@ import ../rules/pipe { Cut, Kind, Pipe }
 import ../rules/reading
 import ../rules/step { Step }
 import ./building
+import ./dragging
 import ./pins
 import ./selection
 import ./tonight
 
 const new_pipe_note = 67
 
-// While its length is dragged, the selected pipe is shown and heard at this cut. That's neither
-// saved nor a step until it's kept.
-pub var trial: Cut? = none
-pub var trials_to_sound = 0
-
 // Whatever is drawn or heard goes by these. They're `building.saved`, but for a pipe whose length
 // is being dragged.
-pub live shown = if @trial is some(cut) {
-  tonight.night.build(building.saved.towers.map(it => {
-    if it.plot == selection.plot { Step.cut(it, cut).new_tower() else it } else { it }
+pub live shown = if dragging.recut is some(recut) {
+  tonight.night.build(building.saved.towers.map(it => if it.plot == recut.plot {
+    recut
+  } else {
+    it
   }))
 } else {
   building.saved
@@ -43,7 +41,7 @@ pub type Work =
 
 // All work starts here, so that a cut that's being dragged is always kept first.
 pub fn perform(work: Work) {
-  keep_trial()
+  dragging.end(:other_work)
   match work {
     :select(plot) => selection.pick(plot)
     :take_step(step) => selection.take_step(step)
@@ -54,26 +52,6 @@ pub fn perform(work: Work) {
     :redo => building.step_forward()
   }
 }
-
-pub fn begin_trial() { @trial = @selected?.pipe.cut }
-
-pub fn try_cut(cut: Cut) {
-  if @trial == cut { return }
-  @trial = cut
-  @trials_to_sound += 1
-}
-
-pub fn keep_trial() {
-  cut = @trial.take() else return
-  if copy @selected is some(tower) { building.cut_to(tower, cut, is_silent: true) }
-}
-
-pub fn drop_trial() {
-  if @shown != building.saved { @trials_to_sound += 1 }
-  @trial = none
-}
-
-pub fn move_to(plot: Plot) { alter(tower => :move(tower, plot)) }
 
 pub fn open(number: NightNumber) {
   perform(:select(none))
