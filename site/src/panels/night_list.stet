@@ -17,13 +17,15 @@ pub view NightList() {
   live typing = typed_number()
 
   // The widget would search for any digit or letter as for a name, even while it's closed. So this
-  // hears each key first, and takes the digits, and the game's keys if the list is closed.
+  // hears each key first, and takes the digits, and any of the game's that come to its button.
   fn take_key(key: KeyboardEvent) {
-    is_closed = key.target?.as<Element>()?.id == "nights"
+    is_on_button = key.target?.as<Element>()?.id == "nights"
     if is_digit(key) {
       @typing.add(key.key)
       menus.open_menu("nights")
-    } else if not (is_closed and commands.press(key_event(key))) {
+    } else if is_on_button and commands.press(key_event(key)) {
+      menus.close_menu()
+    } else {
       return
     }
 
