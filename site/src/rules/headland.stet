@@ -83,10 +83,6 @@ pub fn Headland.rebuild(edit self, plot: Plot, tower: Tower) {
 }
 
 pub fn Headland.pull_down(edit self, plot: Plot) {
-  claim every tower in @towers { tower.plot != plot }
-  claim every tower in old @towers { tower.plot == plot or @towers.has(tower) }
-  claim every tower in @towers { (old @towers).has(tower) }
-
   // The rest keep their order, which says which of two towers is the newer.
   claim @towers == (old @towers).filter(tower => tower.plot != plot)
   claim @land == old @land and @allowance == old @allowance

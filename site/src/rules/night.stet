@@ -88,4 +88,10 @@ pub fn Night.stars(self, headland: Headland) -> Stars {
 pub proof fn the_tally_adds_up(night: Night, headland: Headland) {
   claim Score(headland, night.beats).count(:played) + Score(headland, night.beats).count(:missing)
     == night.note_count()
+
+  // The marks that aren't howls are the tune's notes.
+  spec marks = Score(headland, night.beats).marks()
+  prove marks.filter(mark => mark.outcome != :howl).map(mark => mark.note).size
+    == night.note_count()
+  prove marks.count(mark => mark.outcome != :howl) == night.note_count()
 }
