@@ -13,7 +13,8 @@ in the project's folder, and open <http://127.0.0.1:8080/> in Chromium.
 
 The first night's tune is "Three Blind Mice". Its gusts are the columns of the sheet under the
 picture. For each line of this table, click the gust, click the plot to raise a flute that faces it,
-and press "Longer" until the flute has its note. Rows count from the back of the picture.
+and press "Longer", which is the + beside the length slider, until the flute has its note. Rows
+count from the back of the picture.
 
 | Gust             | Plot                         | Press "Longer" | Note |
 |------------------|------------------------------|----------------|------|

@@ -17,11 +17,8 @@ const new_pipe_note = 67
 // Whatever is drawn or heard goes by these. They're `building.saved`, but for a pipe whose length
 // is being dragged.
 pub live shown = if dragging.recut is some(recut) {
-  tonight.night.build(building.saved.towers.map(it => if it.plot == recut.plot {
-    recut
-  } else {
-    it
-  }))
+  towers = building.saved.towers.map(it => if it.plot == recut.plot { recut } else { it })
+  tonight.night.build(towers)
 } else {
   building.saved
 }
@@ -65,14 +62,14 @@ pub fn replace_all(plan: [Tower]) -> ignorable Bool {
 }
 
 // A new tower faces the wind that's blowing, and is of the same kind as the one that's selected.
-fn new_tower(plot: Plot) -> Tower {
+fn tower_to_raise(plot: Plot) -> Tower {
   kind = @selected?.pipe.kind else tonight.night.kinds[0]
   Tower { plot, pipe: Pipe.tuned(kind, new_pipe_note), mouth: tonight.beat.gust.from }
 }
 
 pub fn choose(plot: Plot) {
   is_empty = @shown.tower_at(plot) is none
-  perform(if is_empty { :take_step(:raise(new_tower(plot))) } else { :select(plot) })
+  perform(if is_empty { :take_step(:raise(tower_to_raise(plot))) } else { :select(plot) })
 }
 
 pub fn cut_to(cut: Cut) {
