@@ -28,16 +28,20 @@ var current: Drag? = none
 // How many times a drag has changed the length that's shown.
 pub var changes_to_sound = 0
 
-// The dragged tower, as it's saved. It's lost if it goes, or if another is selected.
-live dragged: Tower? = if @current is some(drag) and drag.plot == selection.plot {
-  building.saved.tower_at(drag.plot)
-} else {
-  none
-}
+// These are apart from `current`, so that a move of the pointer redraws only what it changed.
+live held_plot = @current?.plot
+live carried_by: Spot = if @current?.hold is some(:body(_, offset)) { offset } else { at_rest }
 
 live tried_cut: Cut? = match @current?.hold {
   some(:grip(_, _, cut) | :slider(cut)) => cut
   some(:body(_, _)) | none => none
+}
+
+// The dragged tower, as it's saved. It's lost if it goes, or if another is selected.
+live dragged: Tower? = if @held_plot is some(plot) and plot == selection.plot {
+  building.saved.tower_at(plot)
+} else {
+  none
 }
 
 // The tower whose length is being dragged, as it's shown.
@@ -56,12 +60,8 @@ pub live landing: Plot? = if @current is some(drag) and drag.hold is not :slider
 
 // Where to draw the tower from this plot.
 pub fn foot_of(plot: Plot) -> Spot {
-  center = projection.center(plot)
-  if @current is some(drag) and drag.plot == plot and drag.hold is :body(_, offset) {
-    center.moved(offset.x, offset.y)
-  } else {
-    center
-  }
+  offset = if @held_plot == plot { @carried_by } else { at_rest }
+  projection.center(plot).moved(offset.x, offset.y)
 }
 
 // The event's element has to have the whole picture's box.
